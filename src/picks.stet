@@ -1,0 +1,73 @@
+// The works that have been accepted for the class. Whatever the draw proposes, only a reusable work
+// that duplicates no earlier pick gets in.
+import ./works { Museum, Work }
+
+pub data Pick {
+  work: Work,
+  name: Text?,       // the work's `name()`
+  image_hash: Text,  // the SHA-256 of its image
+  category: Size,    // its category's position in the draw
+}
+
+pub spec fn is_same_work(a: Pick, b: Pick) -> Bool {
+  (a.work.museum == b.work.museum and a.work.id == b.work.id)
+    or a.image_hash == b.image_hash
+    or (a.name is not none and a.name == b.name)
+}
+
+pub type Picks {
+  pub readonly all: List<Pick> = [],
+  ids: Set<(Museum, Int)> = Set(),
+  names: Set<Text> = Set(),
+  image_hashes: Set<Text> = Set(),
+}
+  claim every pick in @all { pick.work.terms == :public_domain }
+  claim every pick in @all { pick.name == pick.work.name() }
+  claim every j in 0..@all.size {
+    every i in 0..j { not is_same_work(@all[i], @all[j]) }
+  }
+  claim every j in 0..@all.size {
+    every i in 0..j { @all[i].category <= @all[j].category }
+  }
+  claim every pick in @all {
+    @ids.has((pick.work.museum, pick.work.id))
+      and @image_hashes.has(pick.image_hash)
+      and if pick.name is some(name) { @names.has(name) }
+  }
+
+pub type Refusal = unclear_terms | duplicate
+
+pub fn Picks.new() -> Picks {
+  claim result.all.is_empty()
+
+  Picks {}
+}
+
+// Says why a work can't be picked, as far as that's known without fetching its image.
+pub fn Picks.refusal(self, work: Work) -> Refusal? { @refusal_by_name(work, work.name()) }
+
+fn Picks.refusal_by_name(self, work: Work, name: Text?) -> Refusal? {
+  if work.terms != :public_domain { return :unclear_terms }
+  if @ids.has((work.museum, work.id)) { return :duplicate }
+  if name is some(known) and @names.has(known) { return :duplicate }
+  none
+}
+
+// Adds the work, or says why not. Categories are filled one after another.
+pub fn Picks.offer(edit self, take work: Work, take image_hash: Text, category: Size) -> Refusal? {
+  require if @all.last() is some(latest) { latest.category <= category }
+  claim if result is not none { @all == old @all }
+  claim if result is none {
+    @all.size == (old @all).size + 1 and @all[..@all.size - 1] == old @all
+  }
+
+  name = work.name()
+  if @refusal_by_name(work, name) is some(refusal) { return refusal }
+  if @image_hashes.has(image_hash) { return :duplicate }
+
+  @ids.add((work.museum, work.id))
+  @image_hashes.add(image_hash)
+  if name is some(known) { @names.add(known) }
+  @all.push(Pick { work, name, image_hash, category })
+  none
+}

@@ -1,0 +1,20 @@
+fn name_of(artist: Str, title: Str) -> Text? {
+  Work { museum: :chicago, id: 1, terms: :public_domain, artist, title }.name()
+}
+
+test "a name ignores case, accents, spacing and punctuation" {
+  expect name_of("Albrecht Dürer", "Knight, Death, and the Devil")
+    == "albrecht durer/knight death and the devil"
+  expect name_of("ALBRECHT  DURER", " Knight, Death and the Devil.")
+    == "albrecht durer/knight death and the devil"
+}
+
+test "different titles have different names, in any script" {
+  expect name_of("Goya", "Plate 1") != name_of("Goya", "Plate 2")
+  expect name_of("北斎", "凱風快晴") != name_of("北斎", "山下白雨")
+}
+
+test "an untitled or anonymous work has no name" {
+  expect name_of("Degas", each("", "Untitled", "[untitled]")) is none
+  expect name_of(each("", "Anonymous", "Unknown Artist", "Artist unknown"), "Portrait") is none
+}
