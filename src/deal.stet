@@ -1,0 +1,101 @@
+// Deals the picks round the class like cards. Each category goes on from the seat where the last
+// one stopped, so the same students don't come up short every time.
+import ./picks { Pick, Picks, is_same_work }
+
+spec fn share(hand: [Pick], category: Int) -> Int { hand.count(pick => pick.category == category) }
+
+spec fn is_ahead(seat: Int, pointer: Int) -> Int {
+  if seat < pointer { 1 } else { 0 }
+}
+
+// Returns a hand for each student, and gives the first pick to `first_seat`.
+pub fn deal(picks: Picks, students: Size, first_seat: Size) -> List<List<Pick>> {
+  require first_seat < students
+  claim result.size == students
+
+  // Every pick is dealt, and nothing else is.
+  claim result.sum(hand => hand.size) == picks.all.size
+  claim every hand in result {
+    every pick in hand { picks.all.has(pick) }
+  }
+
+  // No work with unclear reuse terms is included.
+  claim every hand in result {
+    every pick in hand { pick.work.terms == :public_domain }
+  }
+
+  // No work goes to two students, or twice to one.
+  claim every a in 0..students {
+    every b in 0..students {
+      every i in 0..result[a].size {
+        every j in 0..result[b].size {
+          if a != b or i != j { not is_same_work(result[a][i], result[b][j]) }
+        }
+      }
+    }
+  }
+
+  // Shares of a category differ by at most one, and so do the sizes of whole sets.
+  claim every category: Int {
+    every a in 0..students {
+      every b in 0..students { share(result[a], category) <= share(result[b], category) + 1 }
+    }
+  }
+
+  claim every a in 0..students {
+    every b in 0..students { result[a].size <= result[b].size + 1 }
+  }
+
+  var hands = List.filled(students, List<Pick>()), seat = first_seat
+  spec var laps = 0
+  spec var current = 0
+  spec var start_laps = 0
+  spec var start_seat = first_seat
+  for at, pick in picks.all {
+    invariant hands.size == students and 0 <= seat < students
+    invariant hands.sum(hand => hand.size) == at
+    invariant every hand in hands {
+      every dealt in hand { picks.all[..at].has(dealt) }
+    }
+
+    invariant every a in 0..students {
+      every b in 0..students {
+        every i in 0..hands[a].size {
+          every j in 0..hands[b].size {
+            if a != b or i != j { not is_same_work(hands[a][i], hands[b][j]) }
+          }
+        }
+      }
+    }
+
+    invariant every s in 0..students {
+      hands[s].size == laps + is_ahead(s, seat) - is_ahead(s, first_seat)
+    }
+
+    invariant current == if at == 0 { 0 } else { picks.all[at - 1].category }
+    invariant every s in 0..students {
+      share(hands[s], current) == laps - start_laps + is_ahead(s, seat) - is_ahead(s, start_seat)
+    }
+
+    invariant every category: Int {
+      every s in 0..students {
+        if category > current { share(hands[s], category) == 0 }
+      }
+    }
+
+    invariant every category: Int {
+      every a in 0..students {
+        every b in 0..students { share(hands[a], category) <= share(hands[b], category) + 1 }
+      }
+    }
+
+    spec start_laps = if pick.category == current { start_laps } else { laps }
+    spec start_seat = if pick.category == current { start_seat } else { seat }
+    spec current = pick.category
+    spec laps += if seat + 1 == students { 1 } else { 0 }
+    hands[seat].push(pick)
+    seat = if seat + 1 == students { 0 } else { seat + 1 }
+  }
+
+  hands
+}
