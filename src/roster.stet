@@ -1,0 +1,47 @@
+// The class list: one student's name on each line.
+import unicode
+import ./works
+
+pub data Student { name: Text, folder: Text }
+
+pub type Problem = empty | repeated(line_number: Int)
+
+pub Problem is Shown {
+  fn text(self) -> Text {
+    match self {
+      :empty => "the roster has no names"
+      :repeated(line_number) => "line {line_number} of the roster repeats an earlier name"
+    }
+  }
+}
+
+pub fn parse(text: Str) -> List<Student> {
+  claim if succeeds { not result.is_empty() }
+
+  var students = List<Student>(), seen = Set<Text>()
+  for index, line in text.trim_prefix("\u{feff}")
+      .replace("\r\n", "\n")
+      .replace("\r", "\n")
+      .lines() {
+    name = unicode.trim(line)
+    if name.is_empty() { continue }
+    if not seen.add(unicode.name_key(name)) { fail Problem.repeated(index + 1) }
+    students.push(Student { name, folder: folder_name(students.size + 1, name) })
+  }
+
+  if students.is_empty() { fail Problem.empty }
+  students
+}
+
+// This leaves room to spare in a file system's longest name.
+const max_folder_bytes = 100
+
+// The number keeps folders apart when names have the same letters, or none.
+fn folder_name(number: Int, name: Str) -> Text {
+  var folder = number.zero_pad(2)
+  for word in works.plain_words(name) {
+    if word.chars.all(char => unicode.is_printable(char)) { folder.add("-{word}") }
+  }
+
+  unicode.nfc(folder.first_bytes(max_folder_bytes))
+}

@@ -1,0 +1,17 @@
+fn folders(text: Str) -> Text { parse(text).map(student => student.folder).join(" ") }
+
+test "blank lines, spaces, a byte-order mark and any line ending are ignored" {
+  students = parse("\u{feff}Ann Lee\r\n\n  José O'Neil \r김민준")
+  expect students.map(student => student.name).join("|") == "Ann Lee|José O'Neil|김민준"
+  expect students.map(student => student.folder).join(" ") == "01-ann-lee 02-jose-o-neil 03-김민준"
+}
+
+test "any name gives a plain folder of its own" {
+  expect folders("../../etc\netc\n..\na\u{1b}b c") == "01-etc 02-etc 03 04-c"
+  expect folders("x".repeat(500)).size == 100
+}
+
+test "a roster needs a name, and can't repeat one" {
+  expect parse(each("", " \n\n")) fails Problem.empty
+  expect parse("Ann\n\nBo\nANN") fails Problem.repeated(4)
+}
