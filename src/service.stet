@@ -1,0 +1,78 @@
+// What the two museums' services have in common.
+import error
+import json
+import rate_limit
+import web
+import ./works { Work }
+
+// A small page wastes little on a huge category, and still saves calls on a short one.
+pub const page_size = 20
+
+// A run of search results. The first is at position `start`.
+pub data Page { start: Size, works: List<Work> }
+
+pub fn client(url: Url, max_rate: rate_limit.WindowLimit? = none) -> web.Client {
+  web.Client {
+    site: web.site(url),
+    timeout: 30s,
+    headers: [("user-agent", "fairdraw")],
+    retry: web.Retry {
+      max_attempts: 5,
+      statuses: [429, 500, 502, 503, 504],
+      first_delay: 1s,
+      max_delay: 15s,
+      time_limit: 5m,
+    },
+    max_rate,
+  }
+}
+
+// Positions only mean something while the results stay as they were counted.
+pub fn changed() -> error.Error {
+  error.other("its results no longer match its counts, so the collection may have just changed")
+}
+
+// Fails unless the page at `start` is all there, and from a search that still has `total` results.
+pub fn check_page(total: Size, start: Size, reported_total: Int, size: Int) {
+  claim succeeds == (reported_total == total and size == min(page_size, total - start))
+
+  if reported_total != total or size != min(page_size, total - start) { fail changed() }
+}
+
+pub fn count_of(node: json.Node) -> Size {
+  Size.of(node.int()) else fail node.error("isn't a count")
+}
+
+// Returns a caption's text, which is empty if the museum has none.
+pub fn text_of(node: json.Node) -> Text { (node.as_text() else "").trim() }
+
+// A copyright notice of any form casts doubt on a work that's marked as free.
+pub fn has_notice(node: json.Node) -> Bool {
+  node.has_value() and not (node.as_text() is some(text) and text.is_blank())
+}
+
+// Returns none only if the museum has no usable image. Any other trouble might pass, so it's a
+// failure: to skip the work would give the same seed different sets on another day.
+pub fn fetch_jpeg(images: web.Client, address: Str) -> List<u8>? {
+  path = try images.site.path_to(address)
+  response = images.request(path, web.Request { max_redirects: 3 }) catch e {
+    if e.source is :peer and (e.code == "404" or e.code == "410") { return none }
+    fail e
+  }
+
+  body = response.full_body()
+  if body.starts_with([0xff, 0xd8, 0xff]) {
+    if response.maybe_truncated and not body.ends_with([0xff, 0xd9]) {
+      fail error.other("an image was cut short")
+    }
+
+    return copy body
+  }
+
+  // A page in place of an image is likely to be a notice of an outage.
+  if not (response.header("content-type") else "").lower_ascii().starts_with("image/") {
+    fail error.other("it sent something other than an image")
+  }
+
+  none
+}

@@ -1,0 +1,31 @@
+const jpeg: List<u8> = [0xff, 0xd8, 0xff, 0xe0, 0xff, 0xd9]
+
+fn fetch(replies: List<web.SendResult>, address: Str = "https://img.example/a.jpg") -> List<u8>? {
+  with Http = web.FakeHttp { replies } { fetch_jpeg(client("https://img.example"), address) }
+}
+
+fn image(body: [u8], maybe_truncated: Bool = false) -> web.SendResult {
+  :response(web.Response { status: 200, body: copy body, maybe_truncated })
+}
+
+test "an image is fetched, after a retry if need be" {
+  expect fetch([image(jpeg)]) == jpeg
+  expect fetch([web.reply(each(429, 500, 503)), image(jpeg)]) == jpeg
+}
+
+test "an image that's gone or broken is unusable" {
+  expect fetch([web.reply(each(404, 410))]) is none
+  expect fetch([web.reply(200, "", [("content-type", "image/jpeg")])]) is none
+}
+
+test "an image on another host isn't fetched" {
+  expect fetch([image(jpeg)], each("", "https://other.example/a.jpg", "file:///a.jpg")) is none
+}
+
+test "trouble that might pass is a failure, and not a missing image" {
+  expect fetch(List.filled(5, web.reply(each(403, 503)))) fails error.Error { .. }
+  expect fetch([
+    web.reply(200, "<p>Back soon", [("content-type", "text/html")]),
+  ]) fails error.Error { .. }
+  expect fetch([image(jpeg[..4], maybe_truncated: true)]) fails error.Error { .. }
+}
