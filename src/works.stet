@@ -15,7 +15,8 @@ pub data Work {
   id: Int,
   terms: Terms,
   title: Text = "",
-  artist: Text = "",
+  artist: Text = "",       // just the name
+  attribution: Text = "",  // as a caption gives it, such as "after Raphael"
   year_begun: Int? = none,
   date: Text = "",
   technique: Text = "",

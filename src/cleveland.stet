@@ -1,0 +1,78 @@
+// The Cleveland Museum of Art's Open Access API. A search can be read from any offset.
+import json
+import settings
+import web
+import ./categories { Category, Medium }
+import ./service { Page, page_size, text_of }
+import ./works { Work }
+
+pub type Service { api: web.Client, pub readonly images: web.Client }
+
+pub fn configured() -> Service {
+  api: Url = settings.url("CLEVELAND_URL") else "https://openaccess-api.clevelandart.org/api"
+  images: Url = settings.url("CLEVELAND_IMAGES_URL") else "https://openaccess-cdn.clevelandart.org"
+  Service { api: service.client(api), images: service.client(images) }
+}
+
+table type_name(medium: Medium) -> Str {
+  :drawing    => "Drawing"
+  :painting   => "Painting"
+  :print      => "Print"
+  :photograph => "Photograph"
+  :sculpture  => "Sculpture"
+}
+
+const fields = "id,share_license_status,copyright,title,creators,creation_date,"
+  + "creation_date_earliest,technique,creditline,url,images"
+
+fn Service.ask(self, category: Category, skip: Size, limit: Size) -> json.Doc {
+  // The API doesn't say whether its bounds are included, so this asks for a year more at each end.
+  // The draw checks each work's own year.
+  after = Int(category.period.first) - 1
+  before = Int(category.period.last) + 1
+  kind = type_name(category.medium)
+  @api.get(
+    "/artworks/?cc0=1&has_image=1&type={kind}&created_after={after}&created_before={before}&skip={skip}&limit={limit}&fields={fields}"
+  ).json()
+}
+
+pub data Search { category: Category, total: Size }
+
+pub fn Service.search(self, category: Category) -> Search {
+  reply = @ask(category, 0, 1)
+  Search { category, total: service.count_of(reply.at("info").at("total")) }
+}
+
+pub fn Service.page_holding(self, search: Search, position: Size) -> Page {
+  require position < search.total
+  claim if succeeds { result.start <= position < result.start + result.works.size }
+
+  start = position - position % page_size
+  reply = @ask(search.category, start, page_size)
+  found = reply.at("data").list(record => read_work(record))
+  service.check_page(search.total, start, reply.at("info").at("total").int(), found.size)
+  Page { start, works: found }
+}
+
+fn read_work(record: json.Node) -> Work {
+  is_free = record.at("share_license_status").as_text() == "CC0"
+    and not service.has_notice(record.at("copyright"))
+
+  // A creator is described as in "Albrecht Dürer (German, 1471–1528)".
+  creator = record.at("creators").item(0)
+  (name, _) = text_of(creator.at("description")).cut('(')
+  Work {
+    museum: :cleveland,
+    id: record.at("id").int(),
+    terms: if is_free { :public_domain } else { :unclear },
+    title: text_of(record.at("title")),
+    artist: name.trim(),
+    attribution: "{text_of(creator.at("qualifier"))} {name}".trim(),
+    year_begun: record.at("creation_date_earliest").as_int(),
+    date: text_of(record.at("creation_date")),
+    technique: text_of(record.at("technique")),
+    credit: text_of(record.at("creditline")),
+    page_address: text_of(record.at("url")),
+    image_address: text_of(record.at("images").at("web").at("url")),
+  }
+}

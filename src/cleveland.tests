@@ -1,0 +1,64 @@
+import error
+
+const record = """
+  \{"id": 108565, "share_license_status": "CC0", "copyright": null, "title": "Melencolia I",
+   "creators": [\{"description": "Albrecht Dürer (German, 1471–1528)", "qualifier": "after"}],
+   "creation_date": "1514", "creation_date_earliest": 1514, "technique": "engraving",
+   "creditline": "Gift of a friend", "url": "https://clevelandart.org/art/1926.211",
+   "images": \{"web": \{"url": "https://cdn.example/1926.211_web.jpg"}}}
+  """
+
+fn work_in(text: Str) -> Work { read_work(json.parse(text).root()) }
+
+test "a record gives a caption, a credit and an image" {
+  expect work_in(record) == Work {
+    museum: :cleveland,
+    id: 108565,
+    terms: :public_domain,
+    title: "Melencolia I",
+    artist: "Albrecht Dürer",
+    attribution: "after Albrecht Dürer",
+    year_begun: 1514,
+    date: "1514",
+    technique: "engraving",
+    credit: "Gift of a friend",
+    page_address: "https://clevelandart.org/art/1926.211",
+    image_address: "https://cdn.example/1926.211_web.jpg",
+  }
+}
+
+test "only CC0 with no copyright notice is clear" {
+  status = each(`"Copyrighted"`, `"Other"`, `"CC0?"`, `""`, "null", "true")
+  expect work_in(record.replace(`"CC0"`, status)).terms == :unclear
+  expect work_in(record.replace("null", each(`"© The Estate"`, "[]"))).terms == :unclear
+  expect work_in(`{"id": 1}`) == Work { museum: :cleveland, id: 1, terms: :unclear }
+}
+
+const prints = Category { period: categories.Period { first: 1400, last: 1599 }, medium: :print }
+
+fn results(total: Int, size: Size) -> web.SendResult {
+  items = List.filled(size, record).join(",")
+  web.reply(200, "\{\"info\": \{\"total\": {total}}, \"data\": [{items}]}")
+}
+
+test "one call counts a category, and one more fetches the page of a position" {
+  var http = web.FakeHttp { replies: [results(30_005, 1), results(30_005, 5)] }
+  museum = configured()
+  with Http = edit http {
+    page = museum.page_holding(museum.search(prints), 30_003)
+    expect page.start == 30_000 and page.works.size == 5
+  }
+
+  expect http.sent[1].url.starts_with(
+    "https://openaccess-api.clevelandart.org/api/artworks/?cc0=1&has_image=1&type=Print"
+      + "&created_after=1399&created_before=1600&skip=30000&limit=20&"
+  )
+}
+
+test "a page that doesn't match the count is a failure" {
+  with Http = web.FakeHttp { replies: [each(results(51, 20), results(50, 19), results(50, 21))] } {
+    expect configured().page_holding(Search { category: prints, total: 50 }, 0) fails error.Error {
+      ..,
+    }
+  }
+}
