@@ -1,0 +1,139 @@
+// Fills each category from random positions in the two museums' results, laid end to end.
+import codec
+import random
+import sha256
+import ./categories { Category }
+import ./chicago
+import ./cleveland
+import ./deal
+import ./picks { Pick, Picks }
+import ./positions { Positions }
+import ./service
+import ./works { Museum, Work }
+
+pub data Museums { cleveland: cleveland.Service, chicago: chicago.Service }
+
+// `wanted` is the number of works in each category, for the whole class.
+pub data Plan { seed: u64, students: Size, wanted: Size, categories: List<Category> }
+  where students > 0
+
+pub table Rejection | reason: Str {
+  unclear_terms     | "with unclear reuse terms"
+  no_image          | "with no usable image"
+  duplicate         | "already picked"
+  other_period      | "outside the period"
+}
+
+// `listed` is how many works the museums' searches counted.
+pub data Tally { category: Category, listed: Size, picked: Size, rejected: Map<Rejection, Int> }
+
+pub data Draw { hands: List<List<Pick>>, tallies: List<Tally> }
+
+pub data MuseumFailure { museum: Museum, message: Text }
+
+// One category's results, and the works on the pages that have been fetched, by position.
+type Results {
+  in_cleveland: cleveland.Search,
+  in_chicago: chicago.Search,
+  fetched: Map<Int, Work> = Map(),
+}
+
+fn calling<T: Owned, E: Shown>(museum: Museum, call: fn() -> T fails E) -> T {
+  call() catch e { fail MuseumFailure { museum, message: "{e}" } }
+}
+
+fn Museums.search(self, category: Category) -> Results {
+  Results {
+    in_cleveland: calling(:cleveland, () => @cleveland.search(category)),
+    in_chicago: calling(:chicago, () => @chicago.search(category)),
+  }
+}
+
+fn Museums.work_at(self, edit results: Results, position: Size) -> Work {
+  if results.fetched.get(position) is some(work) { return work }
+
+  boundary = results.in_cleveland.total
+  (offset, page) = if position < boundary {
+    (0, calling(:cleveland, () => @cleveland.page_holding(results.in_cleveland, position)))
+  } else {
+    (
+      boundary,
+      calling(:chicago, () => @chicago.page_holding(edit results.in_chicago, position - boundary)),
+    )
+  }
+
+  for at, work in page.works { results.fetched[offset + page.start + at] = work }
+  page.works[position - offset - page.start]
+}
+
+fn Museums.image_of(self, work: Work) -> List<u8>? {
+  images = match work.museum {
+    :cleveland => @cleveland.images
+    :chicago => @chicago.images
+  }
+
+  calling(work.museum, () => service.fetch_jpeg(images, work.image_address))
+}
+
+table rejection_for(refusal: picks.Refusal) -> Rejection {
+  :unclear_terms => :unclear_terms
+  :duplicate     => :duplicate
+}
+
+// Picks the work or says why not. Its image is only fetched if nothing else rules it out.
+fn Museums.consider<E>(
+  self,
+  edit accepted: Picks,
+  work: Work,
+  category: Category,
+  index: Size,
+  keep_image: fn(Str, [u8]) fails E,
+) -> Rejection? {
+  if accepted.refusal(work) is some(refusal) { return rejection_for(refusal) }
+  if not category.period.has(work) { return :other_period }
+
+  image = @image_of(work) else return :no_image
+  image_hash = codec.hex(sha256.sha256(image))
+  if accepted.offer(work, image_hash, index) is some(refusal) { return rejection_for(refusal) }
+  keep_image(image_hash, image)
+  none
+}
+
+// Draws for the category at `index` until it's full or has no positions left.
+fn Museums.fill<E>(
+  self,
+  edit accepted: Picks,
+  plan: Plan,
+  index: Size,
+  keep_image: fn(Str, [u8]) fails E,
+) -> Tally {
+  category = plan.categories[index]
+  var results = @search(category)
+  listed = Size.of(results.in_cleveland.total + results.in_chicago.total)
+    else fail MuseumFailure { museum: :chicago, message: "its count is impossibly large" }
+
+  var tally = Tally { category, listed, picked: 0, rejected: Map() }
+  var undrawn = Positions.new(listed), rng = random.stream(plan.seed, index + 1)
+  while tally.picked < plan.wanted {
+    work = @work_at(edit results, undrawn.next(edit rng) else break)
+    match @consider(edit accepted, work, category, index, keep_image) {
+      some(rejection) => tally.rejected.increment(rejection)
+      none => tally.picked += 1
+    }
+  }
+
+  tally
+}
+
+// Passes each pick's image to `keep_image`, with its hash. Calls are made one at a time, since
+// which of two duplicates is kept mustn't depend on which reply comes first.
+pub fn Museums.draw<E>(self, plan: Plan, keep_image: fn(Str, [u8]) fails E) -> Draw {
+  var accepted = Picks.new(), tallies = List<Tally>()
+  for index, category in plan.categories {
+    Log.line("Drawing {index + 1} of {plan.categories.size}: {category.title()}")
+    tallies.push(@fill(edit accepted, plan, index, keep_image))
+  }
+
+  var rng = random.stream(plan.seed, 0)
+  Draw { hands: deal.deal(accepted, plan.students, rng.below(plan.students)), tallies }
+}

@@ -1,0 +1,125 @@
+// Stand-ins for the two museums, which answer searches as the real ones are documented to. They
+// ignore the filters on reuse terms and images, so that the draw has to check those itself.
+import json
+import server/scenarios { FakeResponse, PeerRequest, Peers, peer_address }
+
+pub data Item {
+  id: Int,
+  title: Text,
+  artist: Text = "Ada Quill",
+  kind: Text = "Print",
+  year: Int = 1500,
+  is_free: Bool = true,
+  image: Text?,  // what the image shows. Its address also has this, and "gone" gets a 404
+}
+
+// Returns prints titled "{prefix} 0", "{prefix} 1" and so on.
+pub fn prints(prefix: Str, count: Size, first_id: Int = 1) -> List<Item> {
+  List.filled_by(count, i => Item { id: first_id + i, title: "{prefix} {i}", image: "{prefix}{i}" })
+}
+
+pub fn jpeg_of(image: Str) -> List<u8> { concat([[0xff, 0xd8, 0xff], image, [0xff, 0xd9]]) }
+
+pub shared data FakeMuseums {
+  cleveland: List<Item> = [],
+  chicago: List<Item> = [],  // in the order of their ids
+  image_host: Text = "",
+  records_sent: Int = 0,
+  images_sent: List<Text> = [],
+}
+
+pub fn addresses() -> List<Text> {
+  [
+    "CLEVELAND_URL={peer_address("cleveland")}",
+    "CLEVELAND_IMAGES_URL={peer_address("images")}",
+    "CHICAGO_URL={peer_address("chicago")}",
+    "CHICAGO_IMAGES_URL={peer_address("images")}",
+  ]
+}
+
+pub FakeMuseums is Peers {
+  fn respond(edit self, request: PeerRequest) -> FakeResponse {
+    match request.route {
+      ["GET", "artworks"] => @search_cleveland(request.query)
+      ["GET", "artworks", "search"] => @search_chicago(request.query) catch _ {
+        FakeResponse { status: 400 }
+      }
+      ["GET", image, ..] if image != "gone" => {
+        @images_sent.push(image)
+        FakeResponse { binary_body: jpeg_of(image) }
+      }
+      else => FakeResponse { status: 404 }
+    }
+  }
+}
+
+fn number(query: Map<Text, Text>, name: Str) -> Int {
+  query.get(name)?.to_int() else panic("a number is missing from the query")
+}
+
+fn FakeMuseums.search_cleveland(edit self, query: Map<Text, Text>) -> FakeResponse {
+  (after, before) = (number(query, "created_after"), number(query, "created_before"))
+  found = @cleveland.filter(item => query.get("type") == item.kind and after <= item.year <= before)
+  page = found[min(number(query, "skip"), found.size)..].first_items(number(query, "limit"))
+  @records_sent += page.size
+  records = page.map(item => {
+    address = item.image.map(image => "{@image_host}/{image}")
+    json.object()
+      .int("id", item.id)
+      .text("share_license_status", if item.is_free { "CC0" } else { "Other" })
+      .text("title", item.title)
+      .raw_list("creators", [json.object().text("description", "{item.artist} (Dutch)").finish()])
+      .int("creation_date_earliest", item.year)
+      .text("creditline", "Gift {item.id}")
+      .object("images", json.object().object("web", json.object().opt_text("url", address)))
+      .finish()
+  })
+
+  info = json.object().int("total", found.size)
+  FakeResponse { body: json.object().object("info", info).raw_list("data", records).finish() }
+}
+
+fn FakeMuseums.search_chicago(edit self, query: Map<Text, Text>) -> FakeResponse fails json.Error {
+  params = json.parse(query.get("params") else "")
+  (skip, size) = (params.at("from").int(), params.at("size").int())
+  if skip + size > 1000 { return FakeResponse { status: 403 } }
+
+  var found = copy @chicago
+  for filter in params.at("query").at("bool").at("filter").items() {
+    if filter.at("term").at("artwork_type_id").as_int() is some(type_id) {
+      kind = match type_id {
+        1 => "Painting"
+        14 => "Drawing"
+        18 => "Print"
+        else => "Other"
+      }
+
+      found.retain(item => item.kind == kind)
+    }
+
+    if not filter.at("range").has_value() { continue }
+    for range in filter.at("range").entries() {
+      (low, high) = (range.value.at("gte").int(), range.value.at("lte").int())
+      found.retain(item => low <= (if range.name == "id" { item.id } else { item.year }) <= high)
+    }
+  }
+
+  if params.at("sort").item(0).at("id").text() == "desc" { found.reverse() }
+  page = found[min(skip, found.size)..].first_items(size)
+  @records_sent += page.size
+  records = page.map(item => {
+    json.object()
+      .int("id", item.id)
+      .bool("is_public_domain", item.is_free)
+      .text("title", item.title)
+      .text("artist_title", item.artist)
+      .text("artist_display", item.artist)
+      .int("date_start", item.year)
+      .text("credit_line", "Gift {item.id}")
+      .opt_text("image_id", item.image)
+      .finish()
+  })
+
+  info = json.object().int("total", found.size)
+  FakeResponse { body: json.object().object("pagination", info).raw_list("data", records).finish() }
+}
