@@ -2,6 +2,7 @@
 import codec
 import random
 import sha256
+import system
 import ./categories { Category }
 import ./chicago
 import ./cleveland
@@ -130,7 +131,9 @@ fn Museums.fill<E>(
 pub fn Museums.draw<E>(self, plan: Plan, keep_image: fn(Str, [u8]) fails E) -> Draw {
   var accepted = Picks.new(), tallies = List<Tally>()
   for index, category in plan.categories {
-    Log.line("Drawing {index + 1} of {plan.categories.size}: {category.title()}")
+    Log.line(
+      "Drawing {index + 1} of {plan.categories.size}: {system.unquoted_line(category.title())}"
+    )
     tallies.push(@fill(edit accepted, plan, index, keep_image))
   }
 

@@ -1,4 +1,4 @@
-// fairdraw ROSTER [--seed N] [--each N] [--period FIRST..LAST]... [--medium NAME]...
+// fairdraw ROSTER OUT [--seed N] [--each N] [--period FIRST..LAST]... [--medium NAME]...
 import cli
 import error
 import io
@@ -6,14 +6,17 @@ import system
 import ./categories { Medium, Period }
 import ./chicago
 import ./cleveland
-import ./draw { Museums, Plan }
+import ./draw { Draw, MuseumFailure, Museums, Plan }
+import ./output { Output }
 import ./report
-import ./roster
+import ./roster { Student }
+import ./sheet
 
 // Deals each student in ROSTER, a file with one name on each line, a study set of public-domain
-// works from the museums of Cleveland and Chicago.
+// works from the museums of Cleveland and Chicago. The sets are saved in OUT/draw-SEED.
 data Options {
   roster: cli.File,
+  out: cli.File,
   seed: u64?,              // repeats a draw (default: a new one)
   per_student: Count = 1,  // works for each student in each category
   periods: List<Period>,   // may be repeated (default: 1400..1599, 1600..1799 and 1800..1929)
@@ -22,6 +25,7 @@ data Options {
 
 Options is cli.Cli {
   roster as "ROSTER",
+  out as "OUT",
   per_student as "--each N",
   periods as "--period FIRST..LAST",
   media as "--medium"
@@ -53,6 +57,21 @@ fn make_plan(options: Options, students: Size) -> Plan {
   }
 }
 
+fn save(out: Output, students: [Student], plan: Plan, drawn: Draw) {
+  for seat, hand in drawn.hands {
+    student = students[seat]
+    out.add_student(
+      student.folder,
+      sheet.page(student.name, hand, plan.categories, plan.wanted / plan.students),
+    )
+    for pick in hand {
+      out.give_image(pick.image_hash, student.folder, sheet.image_name(pick))
+    }
+  }
+
+  out.finish(report.summary(plan, drawn) + report.who_has_what(students, drawn))
+}
+
 fn run(options: Options) -> Exit {
   (students, plan, museums) = {
     students = roster.parse(io.read_text(options.roster.path()))
@@ -62,15 +81,27 @@ fn run(options: Options) -> Exit {
     fail Failure { exit: :bad_input, message: "{e}" }
   }
 
-  Log.line("Seed {plan.seed}")
-  drawn = museums.draw(plan, (_, _) => {}) catch e {
-    fail Failure { exit: :museum_failed, message: "{e.museum.title}: {e.message}" }
-  }
-
-  io.write_stdout(report.summary(plan, drawn) + report.who_has_what(students, drawn)) catch e {
+  out = output.open(options.out.path(), plan.seed) catch e {
     fail Failure { exit: :write_failed, message: "{e}" }
   }
 
+  Log.line("Seed {plan.seed}")
+  drawn = {
+    drawn = museums.draw(plan, (hash, image) => out.hold_image(hash, image))
+    save(out, students, plan, drawn)
+    drawn
+  } catch e {
+    out.discard()
+    fail match e {
+      MuseumFailure(why) => Failure {
+        exit: :museum_failed,
+        message: "{why.museum.title}: {why.message}",
+      }
+      io.Error(why) => Failure { exit: :write_failed, message: "{why}" }
+    }
+  }
+
+  Console.print("{report.summary(plan, drawn)}\nThe sets are in {out.destination}")
   if report.unfilled(plan, drawn).is_empty() { :filled } else { :unfilled }
 }
 
