@@ -1,6 +1,9 @@
 // These tests run the real main against fake museums, on a simulated machine.
 import tasks
-import server/scenarios { Peers, main_host, peer_address, run_command }
+import server/scenarios {
+  Behavior, Peers, checkpoint, main_host, max_per_minute, peer_address, run_command, set_peer,
+  set_peer_behavior, write_file,
+}
 import ./fake_museums { FakeMuseums, Item, prints }
 
 with scenarios
@@ -139,5 +142,162 @@ test "two runs can't mix their draws in one folder" {
     }
 
     expect files_in("out") == files_in("alone")
+  })
+}
+
+// ## The rules, seen from outside
+
+// Returns what the images in a student's folder show.
+fn images_of(draw: Str, student: Str) -> List<Text> {
+  files_in("{draw}/{student}").filter_map((name, contents) => {
+    if name.ends_with(".jpg") { contents[3..contents.size - 2].utf8_lossy() } else { none }
+  })
+}
+
+const student_folders: List<Text> = ["01-ann", "02-bo", "03-cy"]
+
+type Few = Int where 0 <= it <= 5
+type Flaw = sound | unclear | no_image | image_gone
+type Stock = List<Stocked> where it.size <= 30
+
+// Works with the same `subject` and kind are copies of each other, by their titles or their images.
+data Stocked { subject: Few, is_drawing: Bool, is_in_chicago: Bool, flaw: Flaw }
+
+fn Stocked.key(self) -> Text { "{if @is_drawing { "d" } else { "p" }}{@subject}" }
+
+// An image is named for its key, and then for its flaw or its record, unless copies share one.
+fn Stocked.item(self, id: Int) -> Item {
+  shares_image = @subject % 2 == 0
+  Item {
+    id,
+    title: if shares_image { "Study {id}" } else { @key() },
+    kind: if @is_drawing { "Drawing" } else { "Print" },
+    is_free: @flaw != :unclear,
+    image: match @flaw {
+      :sound => if shares_image { @key() } else { "{@key()}-{id}" }
+      :unclear => "unclear"
+      :no_image => none
+      :image_gone => "gone"
+    },
+  }
+}
+
+test "any collections give distinct, reusable and even sets, as full as they can be" (
+  stock: Stock,
+  seed: u64,
+  wants_two: Bool,
+) {
+  var in_cleveland = List<Item>(), in_chicago = List<Item>()
+  for id, stocked in stock {
+    edit museum = if stocked.is_in_chicago { in_chicago } else { in_cleveland }
+    museum.push(stocked.item(id))
+  }
+
+  per_student = if wants_two { 2 } else { 1 }
+  with_museums(in_cleveland, in_chicago, () => {
+    run = run_command(
+      "class out --seed {seed} --each {per_student} {early_prints} --medium drawing"
+    )
+    hands = student_folders.map(folder => images_of("out/draw-{seed}", folder))
+    dealt = hands.flat_map(hand => hand.map(image => copy image[..2]))
+    usable = Set.of(stock.filter(it => it.flaw == :sound).map(it => it.key()))
+    expect Set.of(dealt).size == dealt.size and dealt.all(key => usable.has(key))
+
+    var is_short = false
+    for (kind, title) in [("d", "Drawings"), ("p", "Prints")] {
+      missing = max(3 * per_student - usable.count(key => key.starts_with(kind)), 0)
+      shares = hands.map(hand => hand.count(image => image.starts_with(kind)))
+      expect shares.sum() == 3 * per_student - missing
+      expect shares.all(a => shares.all(b => a <= b + 1))
+      expect run.stdout.contains("  {title}, 1400 to 1599: {missing} short") == (missing > 0)
+      if missing > 0 { is_short = true }
+    }
+
+    expect hands.all(a => hands.all(b => a.size <= b.size + 1))
+    expect run.exit_code == if is_short { 1 } else { 0 }
+  })
+}
+
+test "the same seed gives the same files on a bad network, and another seed gives others" {
+  with_museums(prints("a", 60), prints("b", 60), () => {
+    expect run_command("class calm --seed 7 {early_prints}").exit_code == 0
+    expect run_command("class other --seed 8 {early_prints}").exit_code == 0
+    expect images_of("other/draw-8", "01-ann") != images_of("calm/draw-7", "01-ann")
+
+    for peer in ["cleveland", "chicago", "images"] { set_peer(peer, :flaky(20)) }
+    expect run_command("class rough {early_prints} --seed 7").exit_code == 0
+    expect files_in("rough") == files_in("calm")
+  })
+}
+
+test "a draw with no seed says which one repeats it" {
+  with_museums(prints("a", 60), [], () => {
+    (first_line, _) = run_command("class first {early_prints}").stderr.cut('\n')
+    expect run_command(
+      "class again --seed {first_line.trim_prefix("Seed ")} {early_prints}"
+    ).exit_code == 0
+    expect files_in("again") == files_in("first")
+  })
+}
+
+test "picks are spread over both collections, within Chicago's limits on results and calls" {
+  set_time_limit(120s)
+  with_museums(prints("a", 1200), prints("b", 2400), () => {
+    since = checkpoint()
+    expect run_command("class out --seed 3 --each 60 {early_prints}").exit_code == 0
+
+    // Each run of 600 works should have 30 picks, give or take three standard deviations.
+    var counts = Map<(u8, Int), Int>()
+    for image in Peers.images_sent {
+      counts.increment((image[0], (image[1..].to_int() else panic("no number")) / 600))
+    }
+
+    expect counts.size == 6 and counts.all((_, count) => 15 <= count <= 45)
+    searches = since.outgoing_calls("GET /artworks/search")
+    expect searches.size > 60 and max_per_minute(searches) <= 60
+    expect Peers.records_sent <= 3600 + 5
+  })
+}
+
+test "the first student on the roster isn't favored when a category is short" {
+  with_museums(prints("a", 1), [], () => {
+    var winners = Set<Text>()
+    for seed in 0..12 {
+      expect run_command("class out --seed {seed} {early_prints}").exit_code == 1
+      winners.extend(student_folders.filter(it => not images_of("out/draw-{seed}", it).is_empty()))
+    }
+
+    expect winners.size == 3
+  })
+}
+
+// ## Failures
+
+test "a museum that fails stops the draw, and isn't taken for an empty one" {
+  with_museums(prints("a", 2), prints("b", 2), () => {
+    (peer, name) = each(("cleveland", "Cleveland"), ("chicago", "Chicago"), ("images", "The "))
+    set_peer_behavior(peer, each(Behavior { response: :status(503) }, Behavior { body: "\{}" }))
+    run = run_command("class out --seed 1 {early_prints}")
+    expect run.exit_code == 3 and run.stdout == "" and run.stderr.contains(name)
+    expect files_in("out").is_empty()
+  })
+}
+
+test "a mistake in the options or the roster is refused before any call" {
+  with_museums([], [], () => {
+    write_file("twice", "Ann\nann\n")
+    (arguments, message) = each(
+      ("nowhere out", "no such file"),
+      ("twice out", "line 2 of the roster repeats"),
+      ("class out --each 0", "--each"),
+      ("class out --each 9223372036854775807", "--each is too large"),
+      ("class out --medium opera", "--medium"),
+      ("class out --period 1700..1600", "two years in order"),
+      ("class out --period 1..9 --period 9..12", "the periods 1..9 and 9..12 overlap"),
+    )
+    since = checkpoint()
+    run = run_command(arguments)
+    expect run.exit_code == 2 and run.stderr.contains(message)
+    expect since.outgoing_calls("GET").is_empty()
   })
 }
