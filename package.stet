@@ -5,3 +5,4 @@ limits src/main.stet
   may read $1
   may edit $2
   may connect to $CHICAGO_IMAGES_URL, $CHICAGO_URL, $CLEVELAND_IMAGES_URL, $CLEVELAND_URL, api.artic.edu:443, openaccess-api.clevelandart.org:443, openaccess-cdn.clevelandart.org:443, www.artic.edu:443
+  only src/main, src/output may use files

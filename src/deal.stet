@@ -8,10 +8,48 @@ spec fn is_ahead(seat: Int, pointer: Int) -> Int {
   if seat < pointer { 1 } else { 0 }
 }
 
+// No work with unclear reuse terms is included.
+pub spec fn all_reusable(hands: [List<Pick>]) -> Bool {
+  every hand in hands {
+    every pick in hand { pick.work.terms == :public_domain }
+  }
+}
+
+// No work goes to two students, or twice to one.
+pub spec fn all_distinct(hands: [List<Pick>]) -> Bool {
+  every a in 0..hands.size {
+    every b in 0..hands.size {
+      every i in 0..hands[a].size {
+        every j in 0..hands[b].size {
+          if a != b or i != j { not is_same_work(hands[a][i], hands[b][j]) }
+        }
+      }
+    }
+  }
+}
+
+// Students' shares of a category differ by at most one.
+pub spec fn has_even_shares(hands: [List<Pick>]) -> Bool {
+  every category: Int {
+    every a in 0..hands.size {
+      every b in 0..hands.size { share(hands[a], category) <= share(hands[b], category) + 1 }
+    }
+  }
+}
+
+// Shortages don't pile up on one student.
+pub spec fn has_even_sizes(hands: [List<Pick>]) -> Bool {
+  every a in hands {
+    every b in hands { a.size <= b.size + 1 }
+  }
+}
+
 // Returns a hand for each student, and gives the first pick to `first_seat`.
 pub fn deal(picks: Picks, students: Size, first_seat: Size) -> List<List<Pick>> {
   require first_seat < students
   claim result.size == students
+  claim all_reusable(result) and all_distinct(result)
+  claim has_even_shares(result) and has_even_sizes(result)
 
   // Every pick is dealt, and nothing else is.
   claim result.sum(hand => hand.size) == picks.all.size
@@ -19,34 +57,9 @@ pub fn deal(picks: Picks, students: Size, first_seat: Size) -> List<List<Pick>> 
     every pick in hand { picks.all.has(pick) }
   }
 
-  // No work with unclear reuse terms is included.
-  claim every hand in result {
-    every pick in hand { pick.work.terms == :public_domain }
-  }
-
-  // No work goes to two students, or twice to one.
-  claim every a in 0..students {
-    every b in 0..students {
-      every i in 0..result[a].size {
-        every j in 0..result[b].size {
-          if a != b or i != j { not is_same_work(result[a][i], result[b][j]) }
-        }
-      }
-    }
-  }
-
-  // Shares of a category differ by at most one, and so do the sizes of whole sets.
-  claim every category: Int {
-    every a in 0..students {
-      every b in 0..students { share(result[a], category) <= share(result[b], category) + 1 }
-    }
-  }
-
-  claim every a in 0..students {
-    every b in 0..students { result[a].size <= result[b].size + 1 }
-  }
-
   var hands = List.filled(students, List<Pick>()), seat = first_seat
+
+  // The proof counts laps of the class, and notes where the current category began.
   spec var laps = 0
   spec var current = 0
   spec var start_laps = 0
@@ -58,16 +71,9 @@ pub fn deal(picks: Picks, students: Size, first_seat: Size) -> List<List<Pick>> 
       every dealt in hand { picks.all[..at].has(dealt) }
     }
 
-    invariant every a in 0..students {
-      every b in 0..students {
-        every i in 0..hands[a].size {
-          every j in 0..hands[b].size {
-            if a != b or i != j { not is_same_work(hands[a][i], hands[b][j]) }
-          }
-        }
-      }
-    }
+    invariant all_distinct(hands) and has_even_shares(hands)
 
+    // Whoever the deal has passed on this lap has one more, overall and in the current category.
     invariant every s in 0..students {
       hands[s].size == laps + is_ahead(s, seat) - is_ahead(s, first_seat)
     }
@@ -80,12 +86,6 @@ pub fn deal(picks: Picks, students: Size, first_seat: Size) -> List<List<Pick>> 
     invariant every category: Int {
       every s in 0..students {
         if category > current { share(hands[s], category) == 0 }
-      }
-    }
-
-    invariant every category: Int {
-      every a in 0..students {
-        every b in 0..students { share(hands[a], category) <= share(hands[b], category) + 1 }
       }
     }
 

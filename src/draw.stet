@@ -26,9 +26,12 @@ pub table Rejection | reason: Str {
 }
 
 // `listed` is how many works the museums' searches counted.
-pub data Tally { category: Category, listed: Size, picked: Size, rejected: Map<Rejection, Int> }
+pub data Tally { category: Category, listed: Size, picked: Size, rejected: List<Rejection> }
 
-pub data Draw { hands: List<List<Pick>>, tallies: List<Tally> }
+// There's a hand for each student, in the roster's order, and a tally for each category.
+pub type Draw { pub readonly hands: List<List<Pick>>, pub readonly tallies: List<Tally> }
+  claim deal.all_reusable(@hands) and deal.all_distinct(@hands)
+  claim deal.has_even_shares(@hands) and deal.has_even_sizes(@hands)
 
 pub data MuseumFailure { museum: Museum, message: Text }
 
@@ -108,17 +111,29 @@ fn Museums.fill<E>(
   index: Size,
   keep_image: fn(Str, [u8]) fails E,
 ) -> Tally {
+  // The tally counts the picks truly, and is short only if every listed work was looked at.
+  claim if succeeds {
+    accepted.all.size == (old accepted).all.size + result.picked and result.picked <= plan.wanted
+  }
+
+  claim if succeeds and result.picked < plan.wanted {
+    result.picked + result.rejected.size == result.listed
+  }
+
   category = plan.categories[index]
   var results = @search(category)
   listed = Size.of(results.in_cleveland.total + results.in_chicago.total)
     else fail MuseumFailure { museum: :chicago, message: "its count is impossibly large" }
 
-  var tally = Tally { category, listed, picked: 0, rejected: Map() }
+  var tally = Tally { category, listed, picked: 0, rejected: [] }
   var undrawn = Positions.new(listed), rng = random.stream(plan.seed, index + 1)
   while tally.picked < plan.wanted {
+    invariant undrawn.total == tally.listed
+    invariant tally.picked + tally.rejected.size == undrawn.drawn
+
     work = @work_at(edit results, undrawn.next(edit rng) else break)
     match @consider(edit accepted, work, category, index, keep_image) {
-      some(rejection) => tally.rejected.increment(rejection)
+      some(rejection) => tally.rejected.push(rejection)
       none => tally.picked += 1
     }
   }

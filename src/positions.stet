@@ -22,6 +22,7 @@ pub fn Positions.new(total: Size) -> Positions { Positions { total } }
 pub fn Positions.next(edit self, edit rng: random.Rng) -> Size? {
   // The positions run out only after `total` draws, and none comes up twice.
   claim @total == old @total and (result is none) == (old @drawn == @total)
+  claim if result is none { @drawn == @total }
   claim every slot in 0..old @drawn { in_slot(@moved, slot) == in_slot(old @moved, slot) }
   claim if result is some(position) {
     position < @total and @drawn == old @drawn + 1 and position == in_slot(@moved, old @drawn)

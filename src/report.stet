@@ -24,7 +24,11 @@ pub fn summary(plan: Plan, drawn: Draw) -> Text {
 }
 
 fn rejections(tally: Tally) -> Text {
-  counts = Rejection.all.filter_map(why => tally.rejected.get(why).map(n => "{n} {why.reason}"))
+  counts = Rejection.all.filter_map(why => {
+    count = tally.rejected.count(rejection => rejection == why)
+    if count == 0 { none } else { "{count} {why.reason}" }
+  })
+
   if counts.is_empty() { "" } else { " (rejected: {counts.join(", ")})" }
 }
 
