@@ -1,0 +1,108 @@
+#!/usr/bin/env python3
+# Runs the built tool over real sockets, against one small server that stands in for two huge
+# collections. It needs the program's path in PROGRAM and a free port in PORT.
+import hashlib
+import http.server
+import json
+import os
+import pathlib
+import subprocess
+import threading
+import urllib.parse
+
+CLEVELAND_SIZE = 1_000_000  # in each category
+TYPES = ["Drawing", "Painting", "Print"]
+calls = {"cleveland": 0, "chicago": 0, "images": 0}
+chicago_ids = range(0)
+
+
+def cleveland_results(query):
+    year = int(query["created_after"]) + 1
+    base = (year * len(TYPES) + TYPES.index(query["type"])) * CLEVELAND_SIZE
+    positions = range(CLEVELAND_SIZE)[int(query["skip"]):][:int(query["limit"])]
+    return {"info": {"total": CLEVELAND_SIZE}, "data": [{
+        "id": base + at,
+        "share_license_status": "Other" if at % 10 == 0 else "CC0",
+        "title": f"Study {base + at}",
+        "creators": [{"description": "Ada Quill (Dutch)"}],
+        "creation_date_earliest": year,
+        "images": {"web": {"url": f"{url}/images/cleveland{base + at}.jpg"}},
+    } for at in positions]}
+
+
+def chicago_results(params):
+    assert params["from"] + params["size"] <= 1000
+    ids = chicago_ids
+    for condition in params["query"]["bool"]["filter"]:
+        if bounds := condition.get("range", {}).get("id"):
+            ids = range(max(ids.start, bounds["gte"]), min(ids.stop, bounds["lte"] + 1))
+    if params["sort"] == [{"id": "desc"}]:
+        ids = ids[::-1]
+    return {"pagination": {"total": len(ids)}, "data": [
+        {"id": id, "is_public_domain": True, "date_start": 1500, "image_id": f"chicago{id}"}
+        for id in ids[params["from"]:][:params["size"]]
+    ]}
+
+
+class Museums(http.server.BaseHTTPRequestHandler):
+    protocol_version = "HTTP/1.1"
+    disable_nagle_algorithm = True
+
+    def do_GET(self):
+        address = urllib.parse.urlsplit(self.path)
+        query = dict(urllib.parse.parse_qsl(address.query))
+        service = address.path.split("/")[1]
+        calls[service] += 1
+        if service == "cleveland":
+            body = json.dumps(cleveland_results(query)).encode()
+        elif service == "chicago":
+            body = json.dumps(chicago_results(json.loads(query["params"]))).encode()
+        else:
+            body = b"\xff\xd8\xff" + address.path.encode().ljust(20_000) + b"\xff\xd9"
+        self.send_response(200)
+        self.send_header("Content-Length", str(len(body)))
+        self.end_headers()
+        self.wfile.write(body)
+
+    def log_message(self, *_):
+        pass
+
+
+server = http.server.ThreadingHTTPServer(("127.0.0.1", int(os.environ["PORT"])), Museums)
+threading.Thread(target=server.serve_forever, daemon=True).start()
+url = f"http://127.0.0.1:{server.server_port}"
+settings = {
+    "CLEVELAND_URL": f"{url}/cleveland",
+    "CLEVELAND_IMAGES_URL": f"{url}/images",
+    "CHICAGO_URL": f"{url}/chicago",
+    "CHICAGO_IMAGES_URL": f"{url}/images",
+}
+
+
+def draw(students, out, *options):
+    """Returns the hash of each file that the draw saved."""
+    pathlib.Path("class.txt").write_text("".join(f"Student {n}\n" for n in range(students)))
+    command = [os.environ["PROGRAM"], "class.txt", out, "--seed", "42", *options]
+    subprocess.run(command, env={**os.environ, **settings}, check=True)
+    assert os.listdir(out) == ["draw-42"]
+    folder = pathlib.Path(out, "draw-42")
+    return {
+        path.relative_to(folder): hashlib.sha256(path.read_bytes()).digest()
+        for path in folder.rglob("*") if path.is_file()
+    }
+
+
+# A whole school draws in the usual nine categories.
+files = draw(300, "school")
+images = [path for path in files if path.suffix == ".jpg"]
+assert len({files[path] for path in images}) == len(images) == calls["images"] == 300 * 9
+assert len(files) == len(images) + 300 + 1
+assert not any(path.stem.endswith("0") for path in images), "a work has unclear terms"
+assert calls["cleveland"] < 1.2 * len(images), calls
+
+# A small class draws from both museums, twice. It stays under Chicago's 60 calls a minute.
+chicago_ids = range(1, 1_000_001)
+one_category = ["--period", "1400..1599", "--medium", "print"]
+files = draw(6, "first", *one_category)
+assert {path.stem.split("-")[0] for path in files if path.suffix == ".jpg"} == {"cleveland", "chicago"}
+assert draw(6, "second", *one_category) == files
