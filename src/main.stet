@@ -19,8 +19,8 @@ data Options {
   out: cli.File,
   seed: u64?,              // repeats a draw (default: a new one)
   per_student: Count = 1,  // works for each student in each category
-  periods: List<Period>,   // may be repeated (default: 1400..1599, 1600..1799 and 1800..1929)
-  media: List<Medium>,     // may be repeated (default: drawing, painting and print)
+  periods: List<Period>,   // years to draw from (default: 1400..1599, 1600..1799, 1800..1929)
+  media: List<Medium>,     // what to draw (default: drawing, painting, print)
 }
 
 Options is cli.Cli {

@@ -37,7 +37,7 @@ pub fn who_has_what(students: [Student], drawn: Draw) -> Text {
   for seat, hand in drawn.hands {
     text.add("\n{printf.replace_control_chars(students[seat].name)}\n")
     for pick in hand {
-      title = printf.replace_control_chars(pick.work.title)
+      title = printf.replace_control_chars(pick.work.shown_title())
       category = drawn.tallies[pick.category].category
       text.add("  {category.title()}: {title} [{pick.work.museum.name} {pick.work.id}]\n")
     }

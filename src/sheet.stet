@@ -37,7 +37,7 @@ pub fn page(student: Str, hand: [Pick], categories: [Category], per_student: Int
 
 fn figure(pick: Pick, category: Category) -> Html {
   work = pick.work
-  title = if work.title.is_empty() { "Untitled" } else { work.title }
+  title = work.shown_title()
   maker =
     [work.attribution, work.artist].first_where(name => not name.is_empty()) else "Artist unknown"
   museum: Html = if work.page_address.is_empty() {

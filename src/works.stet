@@ -25,6 +25,10 @@ pub data Work {
   image_address: Text = "",
 }
 
+pub fn Work.shown_title(self) -> Str {
+  if @title.is_empty() { "Untitled" } else { @title }
+}
+
 const placeholder_titles: List<Text> = ["", "untitled"]
 const placeholder_artists: List<Text> = ["", "anonymous", "unknown", "unidentified"]
 
