@@ -54,7 +54,7 @@ pub fn has_notice(node: json.Node) -> Bool {
 // Returns none only if the museum has no usable image. Any other trouble might pass, so it's a
 // failure: to skip the work would give the same seed different sets on another day.
 pub fn fetch_jpeg(images: web.Client, address: Str) -> List<u8>? {
-  path = try images.site.path_to(address)
+  path = try images.site.path_to(try web.escape_reference(address))
   response = images.request(path, web.Request { max_redirects: 3 }) catch e {
     if e.source is :peer and (e.code == "404" or e.code == "410") { return none }
     fail e

@@ -29,3 +29,11 @@ test "trouble that might pass is a failure, and not a missing image" {
   ]) fails error.Error { .. }
   expect fetch([image(jpeg[..4], maybe_truncated: true)]) fails error.Error { .. }
 }
+
+test "an image whose address has a space or an accent is still fetched" {
+  expect fetch([image(jpeg)], "https://img.example/{each("1942.5 a", "é", "a%20b")}.jpg") == jpeg
+}
+
+test "an image with a malformed address is unusable, and doesn't stop the draw" {
+  expect fetch([], "https://img.example/{each("../a", "%zz", "a\\b", "a\nb", "a#b")}.jpg") is none
+}
