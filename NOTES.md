@@ -1,7 +1,13 @@
 # Notes
 
 ## Open questions
-- The spec names no museums. These are the Cleveland Museum of Art and the Art Institute of Chicago, which need no key, state each work's reuse terms, and can be searched by date and type.
+- The spec names no museums. These are the Cleveland Museum of Art and the Art Institute of Chicago, which need no key, state each work's reuse terms, and can be searched by date and type. Are they the right two?
+- Do the live services match the clients? Both were written from memory of the published APIs, with no network. A first real run should confirm that:
+  - Cleveland returns a search in the same order each time. No order is asked for, and rule 3 depends on it.
+  - Cleveland's date filter goes by the year in which a work was begun. If it needs both dates inside the period, works that straddle a boundary are never drawn.
+  - Chicago's type ids are those in src/chicago.stet, and it serves a search's first 1,000 results.
+- Should a draw give up on a category in which nearly everything is rejected? It doesn't, so that a reported shortage is real. If a museum's images all went missing, it would read that museum's whole category.
+- Should each museum supply half? It doesn't: each listed work has the same chance, so the larger collection supplies more.
 
 ## Rules that must always hold
 1. No work goes to two students, or twice to one.
@@ -11,3 +17,15 @@
 5. A work on a museum's last page has the same chance as one on its first.
 6. Only the pages that hold a drawn position are fetched.
 7. A draw is saved whole or not at all, and never replaces an earlier one.
+
+## Other rules
+- Reuse terms are clear only if Cleveland says CC0 or Chicago says public domain, and the record has no copyright notice.
+- Two works are duplicates if they have the same record, the same image file, or the same artist and title, ignoring case, accents and punctuation. That holds across museums and categories, so a class gets only one Rembrandt "Self-Portrait". Untitled and anonymous works are compared by record and image alone.
+- Duplicates are only looked for within one draw. Another seed may repeat a work.
+- An image is unusable if it has no valid address on the museum's image host, gets a 404 or 410, or is an image but not a JPEG. Any other trouble stops the draw, after five tries if it looks temporary.
+- A page that disagrees with its museum's count stops the draw.
+- A work with no year is in no period.
+- A short category isn't made up from another. The seed chooses who is dealt to first, and the deal goes on round the roster from one category to the next.
+- To repeat a draw, keep the roster in the same order and use the same options. The order of the options doesn't matter.
+- A roster is UTF-8. Blank lines are skipped, and an empty roster or a repeated name, in any case, is refused.
+- A run that's killed leaves OUT/.unfinished-draw, which the next run removes.
