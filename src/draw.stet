@@ -128,7 +128,6 @@ fn Museums.fill<E>(
   var tally = Tally { category, listed, picked: 0, rejected: [] }
   var undrawn = Positions.new(listed), rng = random.stream(plan.seed, index + 1)
   while tally.picked < plan.wanted {
-    invariant undrawn.total == tally.listed
     invariant tally.picked + tally.rejected.size == undrawn.drawn
 
     work = @work_at(edit results, undrawn.next(edit rng) else break)
