@@ -37,7 +37,7 @@ Chicago allows 60 calls a minute, so expect a class of 30 to take some minutes. 
 ## What's proved
 - In a draw, no two works have the same museum record, the same image hash, or the same artist and title, whether they go to two students or to one. How artists and titles are compared is only tested.
 - Every work in a draw was read as public domain. Reading the terms from a museum's record is only tested.
-- Students' shares of each category differ by at most one, and so do the sizes of their sets.
+- Students' shares of each category differ by at most one, and so do the sizes of their sets. That a work belongs in its category is only tested.
 - No position in a category is drawn twice, and a category ends short only after as many draws as the museums listed works. Finding the work at a position is only tested.
 
 ## What's only tested
