@@ -1,5 +1,6 @@
-// Stand-ins for the two museums, which answer searches as the real ones are documented to. They
-// ignore the filters on reuse terms and images, so that the draw has to check those itself.
+// Stand-ins for the two museums, which answer searches as the real ones are documented to, and send
+// only the fields that are asked for. They ignore the filters on reuse terms and images, so that
+// the draw has to check those itself.
 import json
 import server/scenarios { FakeResponse, PeerRequest, Peers, peer_address }
 
@@ -10,7 +11,8 @@ pub data Item {
   kind: Text = "Print",
   year: Int = 1500,
   is_free: Bool = true,
-  image: Text?,  // what the image shows. Its address also has this, and "gone" gets a 404
+  notice: Text? = none,  // a copyright notice
+  image: Text?,          // what the image shows. Its address also has this, and "gone" gets a 404
 }
 
 // Returns prints titled "{prefix} 0", "{prefix} 1" and so on.
@@ -23,60 +25,106 @@ pub fn jpeg_of(image: Str) -> List<u8> { concat([[0xff, 0xd8, 0xff], image, [0xf
 pub shared data FakeMuseums {
   cleveland: List<Item> = [],
   chicago: List<Item> = [],  // in the order of their ids
-  image_host: Text = "",
+  image_host: Text = "",     // Cleveland's, since its records give whole addresses
   records_sent: Int = 0,
   images_sent: List<Text> = [],
 }
 
+pub const peers: List<Text> = ["cleveland", "cleveland-images", "chicago", "chicago-images"]
+
 pub fn addresses() -> List<Text> {
   [
     "CLEVELAND_URL={peer_address("cleveland")}",
-    "CLEVELAND_IMAGES_URL={peer_address("images")}",
+    "CLEVELAND_IMAGES_URL={peer_address("cleveland-images")}",
     "CHICAGO_URL={peer_address("chicago")}",
-    "CHICAGO_IMAGES_URL={peer_address("images")}",
+    "CHICAGO_IMAGES_URL={peer_address("chicago-images")}",
   ]
 }
 
 pub FakeMuseums is Peers {
   fn respond(edit self, request: PeerRequest) -> FakeResponse {
     match request.route {
-      ["GET", "artworks"] => @search_cleveland(request.query)
+      ["GET", "artworks"] => @search_cleveland(request.query) catch _ {
+        FakeResponse { status: 400 }
+      }
       ["GET", "artworks", "search"] => @search_chicago(request.query) catch _ {
         FakeResponse { status: 400 }
       }
-      ["GET", image, ..] if image != "gone" => {
-        @images_sent.push(image)
-        FakeResponse { binary_body: jpeg_of(image) }
+      ["GET", image] if request.peer == "cleveland-images" => @send_image(image)
+      ["GET", image, "full", size, "0", "default.jpg"] if request.peer == "chicago-images" => {
+        if size == "{chicago_width}," { @send_image(image) } else { FakeResponse { status: 403 } }
       }
       else => FakeResponse { status: 404 }
     }
   }
 }
 
+// Chicago's images are all this small, and it won't enlarge one.
+const chicago_width = 600
+
+fn FakeMuseums.send_image(edit self, image: Str) -> FakeResponse {
+  if image == "gone" { return FakeResponse { status: 404 } }
+  @images_sent.push(image)
+  FakeResponse { binary_body: jpeg_of(image) }
+}
+
 fn number(query: Map<Text, Text>, name: Str) -> Int {
   query.get(name)?.to_int() else panic("a number is missing from the query")
 }
 
-fn FakeMuseums.search_cleveland(edit self, query: Map<Text, Text>) -> FakeResponse {
+fn only(fields: [Text], take record: json.Writer) -> Text fails json.Error {
+  whole = json.parse(record.finish())
+  var kept = json.object()
+  for field in whole.root().entries() {
+    if fields.has(field.name) { kept = kept.raw(field.name, field.value.json()) }
+  }
+
+  kept.finish()
+}
+
+fn cleveland_record(item: Item, image_host: Str) -> json.Writer {
+  creator = json.object().text("description", "{item.artist} (Dutch)").text("qualifier", "after")
+  address = item.image.map(image => "{image_host}/{image}")
+  json.object()
+    .int("id", item.id)
+    .text("share_license_status", if item.is_free { "CC0" } else { "Other" })
+    .opt_text("copyright", item.notice)
+    .text("title", item.title)
+    .raw_list("creators", [creator.finish()])
+    .int("creation_date_earliest", item.year)
+    .text("creation_date", "c. {item.year}")
+    .text("technique", "{item.kind} on paper")
+    .text("creditline", "Gift {item.id}")
+    .text("url", "https://clevelandart.org/art/{item.id}")
+    .object("images", json.object().object("web", json.object().opt_text("url", address)))
+}
+
+fn FakeMuseums.search_cleveland(edit self, query: Map<Text, Text>) -> FakeResponse
+    fails json.Error {
   (after, before) = (number(query, "created_after"), number(query, "created_before"))
   found = @cleveland.filter(item => query.get("type") == item.kind and after <= item.year <= before)
   page = found[min(number(query, "skip"), found.size)..].first_items(number(query, "limit"))
   @records_sent += page.size
-  records = page.map(item => {
-    address = item.image.map(image => "{@image_host}/{image}")
-    json.object()
-      .int("id", item.id)
-      .text("share_license_status", if item.is_free { "CC0" } else { "Other" })
-      .text("title", item.title)
-      .raw_list("creators", [json.object().text("description", "{item.artist} (Dutch)").finish()])
-      .int("creation_date_earliest", item.year)
-      .text("creditline", "Gift {item.id}")
-      .object("images", json.object().object("web", json.object().opt_text("url", address)))
-      .finish()
-  })
-
+  fields = (query.get("fields") else "").split(',').map(field => copy field)
+  records = page.map(item => only(fields, cleveland_record(item, @image_host)))
   info = json.object().int("total", found.size)
   FakeResponse { body: json.object().object("info", info).raw_list("data", records).finish() }
+}
+
+fn chicago_record(item: Item) -> json.Writer {
+  json.object()
+    .int("id", item.id)
+    .bool("is_public_domain", item.is_free)
+    .opt_text("copyright_notice", item.notice)
+    .text("title", item.title)
+    .text("artist_title", item.artist)
+    .text("artist_display", "{item.artist}\nDutch")
+    .int("date_start", item.year)
+    .text("date_display", "c. {item.year}")
+    .text("medium_display", "{item.kind} on paper")
+    .text("credit_line", "Gift {item.id}")
+    .opt_text("image_id", item.image)
+    .object("thumbnail", json.object().int("width", chicago_width))
 }
 
 fn FakeMuseums.search_chicago(edit self, query: Map<Text, Text>) -> FakeResponse fails json.Error {
@@ -107,19 +155,8 @@ fn FakeMuseums.search_chicago(edit self, query: Map<Text, Text>) -> FakeResponse
   if params.at("sort").item(0).at("id").text() == "desc" { found.reverse() }
   page = found[min(skip, found.size)..].first_items(size)
   @records_sent += page.size
-  records = page.map(item => {
-    json.object()
-      .int("id", item.id)
-      .bool("is_public_domain", item.is_free)
-      .text("title", item.title)
-      .text("artist_title", item.artist)
-      .text("artist_display", item.artist)
-      .int("date_start", item.year)
-      .text("credit_line", "Gift {item.id}")
-      .opt_text("image_id", item.image)
-      .finish()
-  })
-
+  fields = params.at("fields").list(field => field.text())
+  records = page.map(item => only(fields, chicago_record(item)))
   info = json.object().int("total", found.size)
   FakeResponse { body: json.object().object("pagination", info).raw_list("data", records).finish() }
 }

@@ -12,7 +12,7 @@ with Peers = FakeMuseums {}
 fn with_museums(take in_cleveland: List<Item>, take in_chicago: List<Item>, scene: fn()) {
   Peers.cleveland = in_cleveland
   Peers.chicago = in_chicago
-  Peers.image_host = peer_address("images")
+  Peers.image_host = peer_address("cleveland-images")
   variables = fake_museums.addresses()
   scenarios.run(
     main,
@@ -94,6 +94,39 @@ test "each student gets a folder with a page and its images" {
       expect files["report.txt"].lower_ascii()
         .contains("\n{owners[0][3..]}\n  prints, 1400 to 1599: {title} [")
     }
+  })
+}
+
+fn text_in(folder: Str, name: Str) -> Text {
+  scenarios.read_file("{folder}/{name}") else panic("there's no such file")
+}
+
+test "a work that's marked as free but has a copyright notice is never dealt" {
+  doubtful: List<Item> = [Item { id: 1, title: "Lent", image: "lent", notice: "© The Estate" }]
+  with_museums(doubtful, doubtful, () => {
+    run = run_command("class out --seed 1 {early_prints}")
+    expect run.stdout.contains("0 of 3, drawn from 2 listed (rejected: 2 with unclear reuse terms)")
+    expect Peers.images_sent.is_empty()
+  })
+}
+
+test "every part of a caption and a credit gets from the museum to the page" {
+  with_museums(prints("a", 1), prints("b", 1, first_id: 50), () => {
+    write_file("class", "Ann\n")
+    expect run_command("class out --seed 1 --each 2 {early_prints}").exit_code == 0
+    page = text_in("out/draw-1", "01-ann/index.html")
+    expect page.contains("""
+      <p><cite>a 0</cite>, c. 1500</p>
+      <p>after Ada Quill</p>
+      <p>Print on paper</p>
+      <p class="credit"><a href='https://clevelandart.org/art/1'>The Cleveland Museum of Art</a>, Gift 1</p>
+      """)
+    expect page.contains("""
+      <p><cite>b 0</cite>, c. 1500</p>
+      <p>Ada Quill, Dutch</p>
+      <p>Print on paper</p>
+      <p class="credit"><a href='https://www.artic.edu/artworks/50'>The Art Institute of Chicago</a>, Gift 50</p>
+      """)
   })
 }
 
@@ -220,12 +253,13 @@ test "any collections give distinct, reusable and even sets, as full as they can
 
 test "the same seed gives the same files on a bad network, and another seed gives others" {
   with_museums(prints("a", 60), prints("b", 60), () => {
-    expect run_command("class calm --seed 7 {early_prints}").exit_code == 0
-    expect run_command("class other --seed 8 {early_prints}").exit_code == 0
+    options = "--each 2 {early_prints}"  // That's enough to reach both museums' images.
+    expect run_command("class calm --seed 7 {options}").exit_code == 0
+    expect run_command("class other --seed 8 {options}").exit_code == 0
     expect images_of("other/draw-8", "01-ann") != images_of("calm/draw-7", "01-ann")
 
-    for peer in ["cleveland", "chicago", "images"] { set_peer(peer, :flaky(20)) }
-    expect run_command("class rough {early_prints} --seed 7").exit_code == 0
+    for peer in fake_museums.peers { set_peer(peer, :flaky(20)) }
+    expect run_command("class rough {options} --seed 7").exit_code == 0
     expect files_in("rough") == files_in("calm")
   })
 }
@@ -275,7 +309,8 @@ test "the first student on the roster isn't favored when a category is short" {
 
 test "a museum that fails stops the draw, and isn't taken for an empty one" {
   with_museums(prints("a", 2), prints("b", 2), () => {
-    (peer, name) = each(("cleveland", "Cleveland"), ("chicago", "Chicago"), ("images", "The "))
+    peer = each(fake_museums.peers)
+    name = if peer.starts_with("cleveland") { "Cleveland Museum" } else { "Institute of Chicago" }
     set_peer_behavior(peer, each(Behavior { response: :status(503) }, Behavior { body: "\{}" }))
     run = run_command("class out --seed 1 {early_prints}")
     expect run.exit_code == 3 and run.stdout == "" and run.stderr.contains(name)
