@@ -20,7 +20,13 @@ test "categories come in one order, however they were asked for" {
     == "Drawings, 500 BCE to 0; Sculptures, 500 BCE to 0; Drawings, 1 to 99; Sculptures, 1 to 99"
 }
 
-test "the usual draw has three media in three periods" { expect combine([], []).size == 9 }
+test "the usual draw has three media in three periods" {
+  expect combine([], []).size == 9
+  expect combine([], []) == combine(
+    [years(1400, 1599), years(1600, 1799), years(1800, 1929)],
+    [:drawing, :painting, :print],
+  )
+}
 
 test "periods may not share a year" {
   expect combine([years(1700, 1800), years(1600, 1700)], []) fails Overlap { .. }

@@ -1,6 +1,5 @@
 // Stand-ins for the two museums, which answer searches as the real ones are documented to, and send
-// only the fields that are asked for. They ignore the filters on reuse terms and images, so that
-// the draw has to check those itself.
+// only the fields that are asked for.
 import json
 import server/scenarios { FakeResponse, PeerRequest, Peers, peer_address }
 
@@ -26,6 +25,10 @@ pub shared data FakeMuseums {
   cleveland: List<Item> = [],
   chicago: List<Item> = [],  // in the order of their ids
   image_host: Text = "",     // Cleveland's, since its records give whole addresses
+  // Unless this is set, they ignore the filters on reuse terms and images, so that the draw has to
+  // check those itself.
+  obeys_filters: Bool = false,
+  includes_bounds: Bool = true,  // Cleveland doesn't say whether its date filter does
   records_sent: Int = 0,
   images_sent: List<Text> = [],
 }
@@ -102,13 +105,30 @@ fn cleveland_record(item: Item, image_host: Str) -> json.Writer {
 fn FakeMuseums.search_cleveland(edit self, query: Map<Text, Text>) -> FakeResponse
     fails json.Error {
   (after, before) = (number(query, "created_after"), number(query, "created_before"))
-  found = @cleveland.filter(item => query.get("type") == item.kind and after <= item.year <= before)
+  var found = @cleveland.filter(item => query.get("type") == item.kind)
+  found.retain(item => after <= item.year <= before)
+  if not @includes_bounds { found.retain(item => after < item.year < before) }
+  if @obeys_filters and query.get("cc0") == "1" { found.retain(item => item.is_free) }
+  if @obeys_filters and query.get("has_image") == "1" {
+    found.retain(item => item.image is not none)
+  }
+
   page = found[min(number(query, "skip"), found.size)..].first_items(number(query, "limit"))
   @records_sent += page.size
   fields = (query.get("fields") else "").split(',').map(field => copy field)
   records = page.map(item => only(fields, cleveland_record(item, @image_host)))
   info = json.object().int("total", found.size)
   FakeResponse { body: json.object().object("info", info).raw_list("data", records).finish() }
+}
+
+table chicago_kind(type_id: Int) -> Str {
+  1    => "Painting"
+  2    => "Photograph"
+  3    => "Sculpture"
+  5    => "Textile"
+  14   => "Drawing"
+  18   => "Print"
+  else => "Other"
 }
 
 fn chicago_record(item: Item) -> json.Writer {
@@ -135,20 +155,25 @@ fn FakeMuseums.search_chicago(edit self, query: Map<Text, Text>) -> FakeResponse
   var found = copy @chicago
   for filter in params.at("query").at("bool").at("filter").items() {
     if filter.at("term").at("artwork_type_id").as_int() is some(type_id) {
-      kind = match type_id {
-        1 => "Painting"
-        14 => "Drawing"
-        18 => "Print"
-        else => "Other"
-      }
+      found.retain(item => item.kind == chicago_kind(type_id))
+    }
 
-      found.retain(item => item.kind == kind)
+    if @obeys_filters and filter.at("term").at("is_public_domain").as_bool() is some(is_free) {
+      found.retain(item => item.is_free == is_free)
+    }
+
+    if @obeys_filters and filter.at("exists").at("field").as_text() is some(field) {
+      found.retain(item => field == "image_id" and item.image is not none)
     }
 
     if not filter.at("range").has_value() { continue }
     for range in filter.at("range").entries() {
       (low, high) = (range.value.at("gte").int(), range.value.at("lte").int())
-      found.retain(item => low <= (if range.name == "id" { item.id } else { item.year }) <= high)
+      match range.name {
+        "id" => found.retain(item => low <= item.id <= high)
+        "date_start" => found.retain(item => low <= item.year <= high)
+        else => found.clear()
+      }
     }
   }
 

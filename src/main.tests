@@ -251,6 +251,47 @@ test "any collections give distinct, reusable and even sets, as full as they can
   })
 }
 
+// Returns a work of every kind for each year. Its image shows its prefix, its kind and its year.
+fn every_kind(prefix: Str, years: [Int]) -> List<Item> {
+  var items = List<Item>()
+  for kind in ["Drawing", "Painting", "Print", "Photograph", "Sculpture", "Textile", "Other"] {
+    for year in years {
+      title = "{prefix}{kind}{year}"
+      items.push(Item { id: items.size, title, kind, year, image: title })
+    }
+  }
+
+  items
+}
+
+test "a category has its own medium from both museums, from its first year to its last" {
+  kind = each("Drawing", "Painting", "Print", "Photograph", "Sculpture")
+  (first, last) = each((1600, 1799), (-500, -401))
+  years = [first - 2, first - 1, first, last, last + 1, last + 2]
+  Peers.includes_bounds = each(true, false)
+  with_museums(every_kind("a", years), every_kind("b", years), () => {
+    write_file("class", "Ann\n")
+    run = run_command(
+      "class out --seed 1 --each 9 --period {first}..{last} --medium {kind.lower_ascii()}"
+    )
+    expect run.exit_code == 1 and run.stdout.contains("\n{kind}s, ")
+    expect images_of("out/draw-1", "01-ann").sorted()
+      == ["a{kind}{first}", "a{kind}{last}", "b{kind}{first}", "b{kind}{last}"].sorted()
+  })
+}
+
+test "the searches leave out what can't be used, and nothing that can" {
+  items: List<Item> = [
+    Item { id: 1, title: "Lent", image: "lent", is_free: false },
+    Item { id: 2, title: "Unseen", image: none },
+  ]
+  Peers.obeys_filters = true
+  with_museums(items + prints("a", 1, first_id: 3), items + prints("b", 2, first_id: 3), () => {
+    run = run_command("class out --seed 1 {early_prints}")
+    expect run.exit_code == 0 and run.stdout.contains("3 of 3, drawn from 3 listed\n")
+  })
+}
+
 test "the same seed gives the same files on a bad network, and another seed gives others" {
   with_museums(prints("a", 60), prints("b", 60), () => {
     options = "--each 2 {early_prints}"  // That's enough to reach both museums' images.
