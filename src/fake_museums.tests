@@ -30,6 +30,7 @@ pub shared data FakeMuseums {
   obeys_filters: Bool = false,
   includes_bounds: Bool = true,  // Cleveland doesn't say whether its date filter does
   records_sent: Int = 0,
+  pages_sent: List<List<Item>> = [],  // leaves out the one record that comes with a count
   images_sent: List<Text> = [],
 }
 
@@ -115,6 +116,7 @@ fn FakeMuseums.search_cleveland(edit self, query: Map<Text, Text>) -> FakeRespon
 
   page = found[min(number(query, "skip"), found.size)..].first_items(number(query, "limit"))
   @records_sent += page.size
+  if number(query, "limit") > 1 { @pages_sent.push(copy page) }
   fields = (query.get("fields") else "").split(',').map(field => copy field)
   records = page.map(item => only(fields, cleveland_record(item, @image_host)))
   info = json.object().int("total", found.size)
@@ -180,6 +182,7 @@ fn FakeMuseums.search_chicago(edit self, query: Map<Text, Text>) -> FakeResponse
   if params.at("sort").item(0).at("id").text() == "desc" { found.reverse() }
   page = found[min(skip, found.size)..].first_items(size)
   @records_sent += page.size
+  if size > 1 { @pages_sent.push(copy page) }
   fields = params.at("fields").list(field => field.text())
   records = page.map(item => only(fields, chicago_record(item)))
   info = json.object().int("total", found.size)

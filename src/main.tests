@@ -1,10 +1,12 @@
 // These tests run the real main against fake museums, on a simulated machine.
+import random
 import tasks
 import server/scenarios {
   Behavior, Peers, checkpoint, main_host, max_per_minute, peer_address, run_command, set_peer,
   set_peer_behavior, write_file,
 }
 import ./fake_museums { FakeMuseums, Item, prints }
+import ./plain_draw { Card, Request, Shelf }
 
 with scenarios
 with Peers = FakeMuseums {}
@@ -344,6 +346,125 @@ test "the first student on the roster isn't favored when a category is short" {
 
     expect winners.size == 3
   })
+}
+
+// ## Against a plain draw
+
+// Returns each piece of the text that's between these marks.
+fn between(text: Str, start: Str, end: Str) -> List<Text> {
+  text.split_text(start).list()[1..].map(rest => copy rest.cut_text(end).0)
+}
+
+fn image_file(card: Card) -> Text { "{card.museum}-{card.item.id}.jpg" }
+
+fn check_folder(folder: Str, student: Str, hand: [Card], request: Request) {
+  files = files_in(folder)
+  expect files.size == hand.size + 1
+  for card in hand {
+    expect files.get(image_file(card)) == card.item.image.map(it => fake_museums.jpeg_of(it))
+  }
+
+  page = text_in(folder, "index.html")
+  expect between(page, "Study set for ", "<").join("|") == "{student}|{student}"
+  expect between(page, `<a href="./`, `"`) == hand.map(card => image_file(card))
+  expect between(page, `<img src="./`, `"`) == hand.map(card => image_file(card))
+  expect between(page, `<p class="category">`, "<") == hand.map(card => card.shelf.title())
+  expect between(page, "<cite>", "<") == hand.map(card => copy card.item.title)
+  expect between(page, "</a>, Gift ", "<") == hand.map(card => "{card.item.id}")
+
+  var notes = ""
+  for shelf in request.shelves {
+    share = hand.count(card => card.shelf == shelf)
+    if share == request.per_student { continue }
+    notes.add("<p>{shelf.title()} ran short, so you have {share} of {request.per_student}.</p>\n")
+  }
+
+  expect page.contains("<footer>\n{notes}<p>The museums offer")
+}
+
+// Runs the request, whose categories are given by `options`, and compares all that it leaves.
+fn check_against_plain(
+  in_cleveland: List<Item>,
+  in_chicago: List<Item>,
+  request: Request,
+  options: Str,
+) {
+  expected = plain_draw.draw(in_cleveland, in_chicago, request)
+  with_museums(in_cleveland, in_chicago, () => {
+    write_file("class", request.students.join("\n"))
+    run = run_command("class out --seed {request.seed} --each {request.per_student} {options}")
+    saved = "out/draw-{request.seed}"
+    expect run.stdout == "{expected.summary}\nThe sets are in {saved}\n"
+    expect run.exit_code == if expected.is_short { 1 } else { 0 }
+    expect text_in(saved, "report.txt") == expected.report
+    expect files_in("out").size == 1 + expected.hands.sum(hand => hand.size + 1)
+    for seat, student in request.students {
+      folder = "{saved}/0{seat + 1}-{student.lower_ascii()}"
+      check_folder(folder, student, expected.hands[seat], request)
+    }
+  })
+}
+
+// Returns works that are often flawed, at the edge of a period, or copies of one another.
+fn jumble(edit rng: random.Rng, size: Size) -> List<Item> {
+  List.filled_by(size, id => Item {
+    id,
+    title: match rng.below(8) {
+      0 => "Untitled"
+      1 => "STUDY {rng.below(30)}"
+      else => "Study {rng.below(30)}"
+    },
+    artist: ["Ada Quill", "Bo Reed"][rng.below(2)],
+    kind: ["Drawing", "Print"][rng.below(2)],
+    year: [1499, 1500, 1550, 1599, 1600, 1650, 1699, 1700][rng.below(8)],
+    is_free: rng.below(10) > 0,
+    notice: if rng.below(10) == 0 { "© The Estate" } else { none },
+    image: match rng.below(12) {
+      0 => none
+      1 => "gone"
+      else => "i{rng.below(100)}"
+    },
+  })
+}
+
+const four_shelves: List<Shelf> = [
+  Shelf { kind: "Drawing", first: 1500, last: 1599 },
+  Shelf { kind: "Print", first: 1500, last: 1599 },
+  Shelf { kind: "Drawing", first: 1600, last: 1699 },
+  Shelf { kind: "Print", first: 1600, last: 1699 },
+]
+
+test "the folders, the pages and the report are those of a plain draw" (seed: u64, world: Int) {
+  set_time_limit(120s)
+  var rng = random.new(world)
+  (cleveland_size, chicago_size) = (rng.below(60), rng.below(60))
+  var in_cleveland = jumble(edit rng, cleveland_size)
+  in_chicago = jumble(edit rng, chicago_size)
+
+  // A search may list one record twice.
+  if in_cleveland.first() is some(item) {
+    in_cleveland.push(Item { ..item, title: "Again", image: "again" })
+  }
+
+  roster: List<Text> = ["Di", "Ann", "Cy", "Bo"]
+  students = copy roster[..1 + rng.below(4)]
+  request = Request { seed, students, per_student: 1 + rng.below(3), shelves: four_shelves }
+  var options = ["--period 1500..1599", "--period 1600..1699", "--medium drawing", "--medium print"]
+  rng.shuffle(edit options)
+  check_against_plain(in_cleveland, in_chicago, request, options.join(" "))
+}
+
+test "a position past Chicago's limit on results has the work that a plain draw finds there" {
+  set_time_limit(120s)
+  spread = prints("b", 2500).map(item => Item { ..item, id: item.id * item.id })
+  shelves: List<Shelf> = [Shelf { kind: "Print", first: 1400, last: 1599 }]
+  request = Request { seed: 5, students: ["Ann", "Bo"], per_student: 15, shelves }
+  check_against_plain(prints("a", 1010), spread, request, early_prints)
+
+  // Nothing was rejected, so the images show every position that was drawn.
+  expect Peers.pages_sent.all(page => page.any(item => Peers.images_sent.has(item.image else "")))
+  titles = Peers.pages_sent.flat_map(page => page.map(item => copy item.title))
+  expect Set.of(titles).size == titles.size
 }
 
 // ## Failures

@@ -1,0 +1,107 @@
+// A slow, plain draw to compare the real one with. It holds both catalogs whole, and shares no code
+// with the program. It uses a seed as the program does, so a change that gives an old seed new
+// sets is noticed.
+import random
+import ./fake_museums { Item }
+
+pub data Shelf { kind: Text, first: Int, last: Int }
+
+pub fn Shelf.title(self) -> Text { "{@kind}s, {@first} to {@last}" }
+
+pub data Request { seed: u64, students: List<Text>, per_student: Int, shelves: List<Shelf> }
+pub data Card { museum: Text, item: Item, shelf: Shelf }
+
+pub data Outcome { hands: List<List<Card>>, summary: Text, report: Text, is_short: Bool }
+
+// Cleveland is asked for a year more at each end.
+fn listed(in_cleveland: [Item], in_chicago: [Item], shelf: Shelf) -> List<Card> {
+  var cards = List<Card>()
+  for item in in_cleveland {
+    if item.kind == shelf.kind and shelf.first - 1 <= item.year <= shelf.last + 1 {
+      cards.push(Card { museum: "cleveland", item, shelf })
+    }
+  }
+
+  for item in in_chicago {
+    if item.kind == shelf.kind and shelf.first <= item.year <= shelf.last {
+      cards.push(Card { museum: "chicago", item, shelf })
+    }
+  }
+
+  cards
+}
+
+fn is_copy(a: Card, b: Card) -> Bool {
+  if a.museum == b.museum and a.item.id == b.item.id { return true }
+  a.item.title != "Untitled"
+    and a.item.title.lower_ascii() == b.item.title.lower_ascii()
+    and a.item.artist == b.item.artist
+}
+
+const unclear = "with unclear reuse terms"
+const no_image = "with no usable image"
+const duplicate = "already picked"
+const outside = "outside the period"
+
+fn rejection(card: Card, deck: [Card]) -> Text? {
+  item = card.item
+  if not item.is_free or item.notice is not none { return unclear }
+  if deck.any(earlier => is_copy(earlier, card)) { return duplicate }
+  if item.year < card.shelf.first or item.year > card.shelf.last { return outside }
+  if item.image is none or item.image == "gone" { return no_image }
+  if deck.any(earlier => earlier.item.image == item.image) { return duplicate }
+  none
+}
+
+fn counted(rejected: [Text]) -> Text {
+  var counts = List<Text>()
+  for reason in [unclear, no_image, duplicate, outside] {
+    if rejected.has(reason) { counts.push("{rejected.count(it => it == reason)} {reason}") }
+  }
+
+  if counts.is_empty() { "" } else { " (rejected: {counts.join(", ")})" }
+}
+
+pub fn draw(in_cleveland: [Item], in_chicago: [Item], request: Request) -> Outcome {
+  seats = request.students.size
+  wanted = seats * request.per_student
+  var deck = List<Card>(), shortages = ""
+  var summary = "Seed {request.seed}, {seats} student{if seats == 1 { "" } else { "s" }}\n\n"
+  for index, shelf in request.shelves {
+    var cards = listed(in_cleveland, in_chicago, shelf)
+    var rng = random.stream(request.seed, index + 1), picked = 0, rejected = List<Text>()
+    for at in 0..cards.size {
+      if picked == wanted { break }
+      cards.swap(at, at + rng.below(cards.size - at))
+      if rejection(cards[at], deck) is some(reason) {
+        rejected.push(reason)
+      } else {
+        deck.push(cards[at])
+        picked += 1
+      }
+    }
+
+    summary.add("{shelf.title()}: {picked} of {wanted}, ")
+    summary.add("drawn from {cards.size.with_commas()} listed{counted(rejected)}\n")
+    if picked < wanted {
+      shortages.add("  {shelf.title()}: {wanted - picked} short\n")
+    }
+  }
+
+  is_short = not shortages.is_empty()
+  summary.add(if is_short { "\nUnfilled:\n{shortages}" } else { "\nEvery category is filled.\n" })
+
+  var hands = List.filled(seats, List<Card>()), rng = random.stream(request.seed, 0)
+  first_seat = rng.below(seats)
+  for at, card in deck { hands[(first_seat + at) % seats].push(card) }
+
+  var report = copy summary
+  for seat, hand in hands {
+    report.add("\n{request.students[seat]}\n")
+    for card in hand {
+      report.add("  {card.shelf.title()}: {card.item.title} [{card.museum} {card.item.id}]\n")
+    }
+  }
+
+  Outcome { hands, summary, report, is_short }
+}
