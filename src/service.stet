@@ -51,6 +51,9 @@ pub fn has_notice(node: json.Node) -> Bool {
   node.has_value() and not (node.as_text() is some(text) and text.is_blank())
 }
 
+const jpeg_start: List<u8> = [0xff, 0xd8, 0xff]
+const jpeg_end: List<u8> = [0xff, 0xd9]
+
 // Returns none only if the museum has no usable image. Any other trouble might pass, so it's a
 // failure: to skip the work would give the same seed different sets on another day.
 pub fn fetch_jpeg(images: web.Client, address: Str) -> List<u8>? {
@@ -61,13 +64,14 @@ pub fn fetch_jpeg(images: web.Client, address: Str) -> List<u8>? {
   }
 
   body = response.full_body()
-  if body.starts_with([0xff, 0xd8, 0xff]) {
-    if response.maybe_truncated and not body.ends_with([0xff, 0xd9]) {
-      fail error.other("an image was cut short")
-    }
 
-    return copy body
+  // The cut may come before a JPEG's first mark is whole, or before its first byte.
+  may_be_jpeg = jpeg_start.starts_with(body.first_items(jpeg_start.size))
+  if response.maybe_truncated and may_be_jpeg and not body.ends_with(jpeg_end) {
+    fail error.other("an image was cut short")
   }
+
+  if body.starts_with(jpeg_start) { return copy body }
 
   // A page in place of an image is likely to be a notice of an outage.
   if not (response.header("content-type") else "").lower_ascii().starts_with("image/") {

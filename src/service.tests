@@ -5,7 +5,9 @@ fn fetch(replies: List<web.SendResult>, address: Str = "https://img.example/a.jp
 }
 
 fn image(body: [u8], maybe_truncated: Bool = false) -> web.SendResult {
-  :response(web.Response { status: 200, body: copy body, maybe_truncated })
+  :response(response) =
+    web.reply(200, "", [("content-type", "image/jpeg")]) else panic("no response")
+  :response(web.Response { ..response, body: copy body, maybe_truncated })
 }
 
 test "an image is fetched, after a retry if need be" {
@@ -28,6 +30,15 @@ test "trouble that might pass is a failure, and not a missing image" {
     web.reply(200, "<p>Back soon", [("content-type", "text/html")]),
   ]) fails error.Error { .. }
   expect fetch([image(jpeg[..4], maybe_truncated: true)]) fails error.Error { .. }
+}
+
+test "an image that's cut off at any byte is a failure, and not a missing image" {
+  expect fetch([image(jpeg[..each(0..jpeg.size)], maybe_truncated: true)]) fails error.Error { .. }
+}
+
+test "an image that ends with its connection is taken if it's whole, and skipped if it's no JPEG" {
+  expect fetch([image(jpeg, maybe_truncated: true)]) == jpeg
+  expect fetch([image("GIF89a", maybe_truncated: each(false, true))]) is none
 }
 
 test "an image whose address has a space or an accent is still fetched" {
