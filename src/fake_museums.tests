@@ -29,6 +29,7 @@ pub shared data FakeMuseums {
   // check those itself.
   obeys_filters: Bool = false,
   includes_bounds: Bool = true,  // Cleveland doesn't say whether its date filter does
+  grows: Text = "",              // the museum, if any, that gets one more work after each search
   records_sent: Int = 0,
   pages_sent: List<List<Item>> = [],  // leaves out the one record that comes with a count
   images_sent: List<Text> = [],
@@ -76,6 +77,9 @@ fn number(query: Map<Text, Text>, name: Str) -> Int {
   query.get(name)?.to_int() else panic("a number is missing from the query")
 }
 
+// Returns a work that comes before all of these, and so moves each to another position.
+fn newcomer(items: [Item]) -> Item { Item { id: items[0].id - 1, title: "New", image: "new" } }
+
 fn only(fields: [Text], take record: json.Writer) -> Text fails json.Error {
   whole = json.parse(record.finish())
   var kept = json.object()
@@ -117,6 +121,7 @@ fn FakeMuseums.search_cleveland(edit self, query: Map<Text, Text>) -> FakeRespon
   page = found[min(number(query, "skip"), found.size)..].first_items(number(query, "limit"))
   @records_sent += page.size
   if number(query, "limit") > 1 { @pages_sent.push(copy page) }
+  if @grows == "cleveland" { @cleveland.insert(0, newcomer(@cleveland)) }
   fields = (query.get("fields") else "").split(',').map(field => copy field)
   records = page.map(item => only(fields, cleveland_record(item, @image_host)))
   info = json.object().int("total", found.size)
@@ -183,6 +188,7 @@ fn FakeMuseums.search_chicago(edit self, query: Map<Text, Text>) -> FakeResponse
   page = found[min(skip, found.size)..].first_items(size)
   @records_sent += page.size
   if size > 1 { @pages_sent.push(copy page) }
+  if @grows == "chicago" { @chicago.insert(0, newcomer(@chicago)) }
   fields = params.at("fields").list(field => field.text())
   records = page.map(item => only(fields, chicago_record(item)))
   info = json.object().int("total", found.size)

@@ -310,6 +310,7 @@ test "the same seed gives the same files on a bad network, and another seed give
 test "a draw with no seed says which one repeats it" {
   with_museums(prints("a", 60), [], () => {
     (first_line, _) = run_command("class first {early_prints}").stderr.cut('\n')
+    expect not run_command("class second {early_prints}").stderr.starts_with("{first_line}\n")
     expect run_command(
       "class again --seed {first_line.trim_prefix("Seed ")} {early_prints}"
     ).exit_code == 0
@@ -333,6 +334,8 @@ test "picks are spread over both collections, within Chicago's limits on results
     searches = since.outgoing_calls("GET /artworks/search")
     expect searches.size > 60 and max_per_minute(searches) <= 60
     expect Peers.records_sent <= 3600 + 5
+    images = since.outgoing_calls("GET").filter(call => call.peer == "chicago-images")
+    expect images.size > 60 and max_per_minute(images) <= 60
   })
 }
 
@@ -480,12 +483,75 @@ test "a museum that fails stops the draw, and isn't taken for an empty one" {
   })
 }
 
+test "a museum that can't be reached stops the draw, and leaves nothing behind" {
+  with_museums(prints("a", 1), prints("b", 2), () => {
+    set_peer(each(fake_museums.peers), each(:down, :drop, :stall, :status(403)))
+    expect run_command("class out --seed 1 {early_prints}").exit_code == 3
+    expect main_host().edit_disk(disk => not disk.is_folder("out/.unfinished-draw"))
+    expect files_in("out").is_empty()
+  })
+}
+
+test "a count that's negative or impossibly large stops the draw" {
+  with_museums([], prints("b", 3), () => {
+    total = each(-1, 1 << 56)
+    set_peer_behavior("cleveland", Behavior { body: "\{\"info\": \{\"total\": {total}}}" })
+    run = run_command("class out --seed 1 {early_prints}")
+    expect run.exit_code == 3 and run.stderr.contains("count")
+  })
+}
+
+test "a collection that changes between its count and a page stops the draw" {
+  Peers.grows = each("cleveland", "chicago")
+  in_cleveland = prints("a", if Peers.grows == "cleveland" { 40 } else { 0 }, first_id: 100)
+  in_chicago = prints("b", if Peers.grows == "chicago" { 40 } else { 0 }, first_id: 100)
+  with_museums(in_cleveland, in_chicago, () => {
+    run = run_command("class out --seed 1 {early_prints}")
+    expect run.exit_code == 3 and run.stderr.contains("may have just changed")
+    expect files_in("out").is_empty()
+  })
+}
+
+test "what a killed run left isn't part of the next draw" {
+  with_museums(prints("a", 9), [], () => {
+    expect run_command("class calm --seed 1 {early_prints}").exit_code == 0
+    main_host().edit_disk(disk => {
+      disk.files["out/.unfinished-draw/01-ann/cleveland-77.jpg"] = fake_museums.jpeg_of("old")
+    })
+
+    expect run_command("class out --seed 1 {early_prints}").exit_code == 0
+    expect files_in("out") == files_in("calm")
+  })
+}
+
+test "a full disk is reported as a failure to save, and leaves nothing behind" {
+  with_museums(prints("a", 9), [], () => {
+    room = each(0, 100)  // The second has room for the images, but not for a page.
+    main_host().edit_disk(disk => { disk.free_bytes = room })
+    run = run_command("class out --seed 1 {early_prints}")
+    expect run.exit_code == 4 and run.stdout == "" and files_in("out").is_empty()
+  })
+}
+
+test "a title or a name can't add a line to the report" {
+  with_museums([Item { id: 1, title: "Hare\nBo\u{1b}[2J", image: "hare" }], [], () => {
+    write_file("class", "Ann\u{1b}[2J\n")
+    expect run_command("class out --seed 1 {early_prints}").exit_code == 0
+    text = text_in("out/draw-1", "report.txt")
+    expect not text.contains("\nBo") and not text.contains("\u{1b}")
+  })
+}
+
 test "a mistake in the options or the roster is refused before any call" {
   with_museums([], [], () => {
     write_file("twice", "Ann\nann\n")
+    write_file("blank", "\n")
+    write_file("latin1", [0x52, 0xe9, 0x6d, 0x69])
     (arguments, message) = each(
       ("nowhere out", "no such file"),
       ("twice out", "line 2 of the roster repeats"),
+      ("blank out", "the roster has no names"),
+      ("latin1 out", "UTF-8"),
       ("class out --each 0", "--each"),
       ("class out --each 9223372036854775807", "--each is too large"),
       ("class out --medium opera", "--medium"),

@@ -15,6 +15,19 @@ test "an image is fetched, after a retry if need be" {
   expect fetch([web.reply(each(429, 500, 503)), image(jpeg)]) == jpeg
 }
 
+test "trouble that looks temporary gets five tries, and no more" {
+  trouble = web.reply(each(429, 500, 502, 503, 504))
+  expect fetch(List.filled(4, trouble) + [image(jpeg)]) == jpeg
+  expect fetch(List.filled(5, trouble) + [image(jpeg)]) fails error.Error { .. }
+}
+
+test "no status but 404 and 410 means that an image is gone" {
+  for status in 300..600 {
+    if status == 404 or status == 410 { continue }
+    expect fetch(List.filled(5, web.reply(u16(status)))) fails error.Error { .. }
+  }
+}
+
 test "an image that's gone or broken is unusable" {
   expect fetch([web.reply(each(404, 410))]) is none
   expect fetch([web.reply(200, "", [("content-type", "image/jpeg")])]) is none
@@ -30,6 +43,10 @@ test "trouble that might pass is a failure, and not a missing image" {
     web.reply(200, "<p>Back soon", [("content-type", "text/html")]),
   ]) fails error.Error { .. }
   expect fetch([image(jpeg[..4], maybe_truncated: true)]) fails error.Error { .. }
+}
+
+test "a reply that doesn't say what it is isn't taken for a broken image" {
+  expect fetch([web.reply(200, each("", "Back soon"))]) fails error.Error { .. }
 }
 
 test "an image that's cut off at any byte is a failure, and not a missing image" {
