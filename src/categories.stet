@@ -57,17 +57,60 @@ const usual_periods: List<Period> = [
   Period { first: 1800, last: 1929 },
 ]
 
+spec fn are_apart(a: Category, b: Category) -> Bool {
+  a.medium != b.medium or a.period.last < b.period.first or b.period.last < a.period.first
+}
+
+spec fn all_apart(all: [Category]) -> Bool {
+  every j in 0..all.size {
+    every i in 0..j { are_apart(all[i], all[j]) }
+  }
+}
+
 // Returns every medium in every period, and takes the usual ones for an empty list. The result is
 // in a fixed order, so that the order of the options can't change a draw.
 pub fn combine(periods: [Period], media: [Medium]) -> List<Category> {
+  // No work can be in two categories.
+  claim if succeeds { all_apart(result) }
+
+  // The teacher gets each category that was asked for, and no other.
+  claim if succeeds and not periods.is_empty() and not media.is_empty() {
+    every category: Category {
+      result.has(category) == (periods.has(category.period) and media.has(category.medium))
+    }
+  }
+
   in_order = if periods.is_empty() { usual_periods } else { periods.sorted_by(it => it.first) }
   var all = List<Category>()
   for at, period in in_order {
+    invariant all_apart(all)
+    invariant every earlier in all { at > 0 and earlier.period.last <= in_order[at - 1].last }
+    invariant if not media.is_empty() {
+      every category: Category {
+        all.has(category) == (in_order[..at].has(category.period) and media.has(category.medium))
+      }
+    }
+
     if at > 0 and in_order[at - 1].last >= period.first {
       fail Overlap { earlier: in_order[at - 1], later: period }
     }
 
-    for medium in Medium.all {
+    for done, medium in Medium.all {
+      invariant all_apart(all)
+      invariant every earlier in all {
+        earlier.period.last < period.first
+          or (earlier.period == period and Int(earlier.medium) < done)
+      }
+
+      invariant if not media.is_empty() {
+        every category: Category {
+          all.has(category)
+            == (media.has(category.medium)
+              and (in_order[..at].has(category.period)
+                or (category.period == period and Int(category.medium) < done)))
+        }
+      }
+
       is_wanted = if media.is_empty() { usual_media.has(medium) } else { media.has(medium) }
       if is_wanted { all.push(Category { period, medium }) }
     }

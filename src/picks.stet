@@ -35,6 +35,17 @@ pub type Picks {
       and if pick.name is some(name) { @names.has(name) }
   }
 
+  // The sets hold nothing else, so they never turn away a new work.
+  claim every id in @ids {
+    any pick in @all { id == (pick.work.museum, pick.work.id) }
+  }
+  claim every name in @names {
+    any pick in @all { pick.name == name }
+  }
+  claim every hash in @image_hashes {
+    any pick in @all { pick.image_hash == hash }
+  }
+
 pub type Refusal = unclear_terms | duplicate
 
 pub fn Picks.new() -> Picks {
@@ -44,7 +55,17 @@ pub fn Picks.new() -> Picks {
 }
 
 // Says why a work can't be picked, as far as that's known without fetching its image.
-pub fn Picks.refusal(self, work: Work) -> Refusal? { @refusal_by_name(work, work.name()) }
+pub fn Picks.refusal(self, work: Work) -> Refusal? {
+  claim (result == :unclear_terms) == (work.terms != :public_domain)
+  claim if result == :duplicate {
+    any pick in @all {
+      (pick.work.museum == work.museum and pick.work.id == work.id)
+        or (pick.name is not none and pick.name == work.name())
+    }
+  }
+
+  @refusal_by_name(work, work.name())
+}
 
 fn Picks.refusal_by_name(self, work: Work, name: Text?) -> Refusal? {
   if work.terms != :public_domain { return :unclear_terms }
@@ -57,8 +78,19 @@ fn Picks.refusal_by_name(self, work: Work, name: Text?) -> Refusal? {
 pub fn Picks.offer(edit self, take work: Work, take image_hash: Text, category: Size) -> Refusal? {
   require if @all.last() is some(latest) { latest.category <= category }
   claim if result is not none { @all == old @all }
-  claim if result is none {
-    @all.size == (old @all).size + 1 and @all[..@all.size - 1] == old @all
+  spec offered = Pick {
+    work: old work,
+    name: (old work).name(),
+    image_hash: old image_hash,
+    category,
+  }
+
+  claim if result is none { @all == old @all + [offered] }
+
+  // A refusal always has the reason that it gives.
+  claim (result == :unclear_terms) == (offered.work.terms != :public_domain)
+  claim if result == :duplicate {
+    any pick in old @all { is_same_work(pick, offered) }
   }
 
   name = work.name()
