@@ -2,10 +2,17 @@
 // one stopped, so the same students don't come up short every time.
 import ./picks { Pick, Picks, is_same_work }
 
-spec fn share(hand: [Pick], category: Int) -> Int { hand.count(pick => pick.category == category) }
+pub spec fn share(hand: [Pick], category: Int) -> Int {
+  hand.count(pick => pick.category == category)
+}
 
 spec fn is_ahead(seat: Int, pointer: Int) -> Int {
   if seat < pointer { 1 } else { 0 }
+}
+
+// How many works of the category the class has in all.
+pub spec fn class_share(hands: [List<Pick>], category: Int) -> Int {
+  hands.sum(hand => share(hand, category))
 }
 
 // No work with unclear reuse terms is included.
@@ -53,6 +60,7 @@ pub fn deal(picks: Picks, students: Size, first_seat: Size) -> List<List<Pick>> 
 
   // Every pick is dealt, and nothing else is.
   claim result.sum(hand => hand.size) == picks.all.size
+  claim every category: Int { class_share(result, category) == share(picks.all, category) }
   claim every hand in result {
     every pick in hand { picks.all.has(pick) }
   }
@@ -67,6 +75,10 @@ pub fn deal(picks: Picks, students: Size, first_seat: Size) -> List<List<Pick>> 
   for at, pick in picks.all {
     invariant hands.size == students and 0 <= seat < students
     invariant hands.sum(hand => hand.size) == at
+    invariant every category: Int {
+      class_share(hands, category) == share(picks.all[..at], category)
+    }
+
     invariant every hand in hands {
       every dealt in hand { picks.all[..at].has(dealt) }
     }

@@ -33,6 +33,22 @@ pub type Draw { pub readonly hands: List<List<Pick>>, pub readonly tallies: List
   claim deal.all_reusable(@hands) and deal.all_distinct(@hands)
   claim deal.has_even_shares(@hands) and deal.has_even_sizes(@hands)
 
+  // A work was begun in the period of the category that it's dealt for.
+  claim every hand in @hands {
+    every pick in hand { is_in_its_period(pick, @tallies) }
+  }
+
+  // A tally says how many works the students really have.
+  claim every index, tally in @tallies { deal.class_share(@hands, index) == tally.picked }
+
+spec fn was_begun_in(work: Work, category: Category) -> Bool {
+  work.year_begun is some(year) and category.period.first <= year <= category.period.last
+}
+
+spec fn is_in_its_period(pick: Pick, tallies: [Tally]) -> Bool {
+  pick.category < tallies.size and was_begun_in(pick.work, tallies[pick.category].category)
+}
+
 pub data MuseumFailure { museum: Museum, message: Text }
 
 // One category's results, and the works on the pages that have been fetched, by position.
@@ -103,6 +119,12 @@ fn Museums.consider<E>(
   none
 }
 
+spec fn adds_to(earlier: Picks, later: Picks, index: Int, category: Category) -> Bool {
+  later.all.starts_with(earlier.all) and every pick in later.all[earlier.all.size..] {
+    pick.category == index and was_begun_in(pick.work, category)
+  }
+}
+
 // Draws for the category at `index` until it's full or has no positions left.
 fn Museums.fill<E>(
   self,
@@ -120,6 +142,10 @@ fn Museums.fill<E>(
     result.picked + result.rejected.size == result.listed
   }
 
+  // It adds only works of this category, and leaves the earlier picks alone.
+  claim if succeeds { result.category == plan.categories[index] }
+  claim if succeeds { adds_to(old accepted, accepted, index, result.category) }
+
   category = plan.categories[index]
   var results = @search(category)
   listed = Size.of(results.in_cleveland.total + results.in_chicago.total)
@@ -129,6 +155,7 @@ fn Museums.fill<E>(
   var undrawn = Positions.new(listed), rng = random.stream(plan.seed, index + 1)
   while tally.picked < plan.wanted {
     invariant tally.picked + tally.rejected.size == undrawn.drawn
+    invariant adds_to(old accepted, accepted, index, category)
 
     work = @work_at(edit results, undrawn.next(edit rng) else break)
     match @consider(edit accepted, work, category, index, keep_image) {
@@ -140,11 +167,30 @@ fn Museums.fill<E>(
   tally
 }
 
+spec fn is_filled_or_used_up(tally: Tally, plan: Plan, index: Int) -> Bool {
+  plan.categories.get(index) == tally.category
+    and (tally.picked == plan.wanted
+      or (tally.picked < plan.wanted and tally.picked + tally.rejected.size == tally.listed))
+}
+
 // Passes each pick's image to `keep_image`, with its hash. Calls are made one at a time, since
 // which of two duplicates is kept mustn't depend on which reply comes first.
 pub fn Museums.draw<E>(self, plan: Plan, keep_image: fn(Str, [u8]) fails E) -> Draw {
+  claim if succeeds {
+    result.hands.size == plan.students and result.tallies.size == plan.categories.size
+  }
+
+  claim if succeeds {
+    every index, tally in result.tallies { is_filled_or_used_up(tally, plan, index) }
+  }
+
   var accepted = Picks.new(), tallies = List<Tally>()
   for index, category in plan.categories {
+    invariant tallies.size == index
+    invariant every at, tally in tallies { is_filled_or_used_up(tally, plan, at) }
+    invariant every at, tally in tallies { deal.share(accepted.all, at) == tally.picked }
+    invariant every pick in accepted.all { is_in_its_period(pick, tallies) }
+
     Log.line(
       "Drawing {index + 1} of {plan.categories.size}: {system.unquoted_line(category.title())}"
     )
