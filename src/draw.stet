@@ -142,6 +142,14 @@ fn Museums.fill<E>(
     result.picked + result.rejected.size == result.listed
   }
 
+  // What's listed is all that both museums counted.
+  claim if succeeds {
+    any Museums.search(_, searched) returned found {
+      searched == result.category
+        and result.listed == found.in_cleveland.total + found.in_chicago.total
+    }
+  }
+
   // It adds only works of this category, and leaves the earlier picks alone.
   claim if succeeds { result.category == plan.categories[index] }
   claim if succeeds { adds_to(old accepted, accepted, index, result.category) }

@@ -47,6 +47,10 @@ data Failure { exit: Exit, message: Text }
 const new_seeds = 1_000_000_000
 
 fn make_plan(options: Options, students: Size) -> Plan {
+  claim if succeeds {
+    result.students == students and result.wanted == options.per_student * students
+  }
+
   wanted =
     Size.of(i128(options.per_student) * students) else fail error.other("--each is too large")
   Plan {
