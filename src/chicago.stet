@@ -115,6 +115,8 @@ fn Search.block_holding<E>(edit self, position: Size, count: fn(Ids) -> Size fai
 
   var block = Block { ids: Ids { low: 0, high: @highest_id }, start: 0, size: @total }
   while block.size > max_results {
+    invariant web.Client.get never failed
+
     if block.ids.low >= block.ids.high { fail service.changed() }
     lower = Ids { low: block.ids.low, high: (block.ids.low + block.ids.high) / 2 }
     lower_size = @counts.get(lower) else count(lower)

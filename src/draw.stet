@@ -3,6 +3,7 @@ import codec
 import random
 import sha256
 import system
+import web
 import ./categories { Category }
 import ./chicago
 import ./cleveland
@@ -125,6 +126,17 @@ spec fn adds_to(earlier: Picks, later: Picks, index: Int, category: Category) ->
   }
 }
 
+proof fn only_its_share_grows(earlier: Picks, later: Picks, index: Int, category: Category) {
+  require adds_to(earlier, later, index, category)
+  claim every other: Int {
+    deal.share(later.all, other)
+      == deal.share(earlier.all, other)
+        + if other == index { later.all.size - earlier.all.size } else { 0 }
+  }
+
+  prove later.all == earlier.all + later.all[earlier.all.size..]
+}
+
 // Draws for the category at `index` until it's full or has no positions left.
 fn Museums.fill<E>(
   self,
@@ -153,6 +165,9 @@ fn Museums.fill<E>(
   // It adds only works of this category, and leaves the earlier picks alone.
   claim if succeeds { result.category == plan.categories[index] }
   claim if succeeds { adds_to(old accepted, accepted, index, result.category) }
+  claim if succeeds {
+    web.Client.get never failed and service.fetch_jpeg never failed
+  }
 
   category = plan.categories[index]
   var results = @search(category)
@@ -164,6 +179,7 @@ fn Museums.fill<E>(
   while tally.picked < plan.wanted {
     invariant tally.picked + tally.rejected.size == undrawn.drawn
     invariant adds_to(old accepted, accepted, index, category)
+    invariant web.Client.get never failed and service.fetch_jpeg never failed
 
     work = @work_at(edit results, undrawn.next(edit rng) else break)
     match @consider(edit accepted, work, category, index, keep_image) {
@@ -192,8 +208,14 @@ pub fn Museums.draw<E>(self, plan: Plan, keep_image: fn(Str, [u8]) fails E) -> D
     every index, tally in result.tallies { is_filled_or_used_up(tally, plan, index) }
   }
 
+  // A search, a page or an image that fails stops the draw, since to go on would change it.
+  claim if succeeds {
+    web.Client.get never failed and service.fetch_jpeg never failed
+  }
+
   var accepted = Picks.new(), tallies = List<Tally>()
   for index, category in plan.categories {
+    invariant web.Client.get never failed and service.fetch_jpeg never failed
     invariant tallies.size == index
     invariant every at, tally in tallies { is_filled_or_used_up(tally, plan, at) }
     invariant every at, tally in tallies { deal.share(accepted.all, at) == tally.picked }
@@ -202,7 +224,9 @@ pub fn Museums.draw<E>(self, plan: Plan, keep_image: fn(Str, [u8]) fails E) -> D
     Log.line(
       "Drawing {index + 1} of {plan.categories.size}: {system.unquoted_line(category.title())}"
     )
+    spec earlier = accepted
     tallies.push(@fill(edit accepted, plan, index, keep_image))
+    proof only_its_share_grows(earlier, accepted, index, category)
   }
 
   var rng = random.stream(plan.seed, 0)

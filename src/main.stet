@@ -62,6 +62,9 @@ fn make_plan(options: Options, students: Size) -> Plan {
 }
 
 fn save(out: Output, students: [Student], plan: Plan, drawn: Draw) {
+  // A draw isn't published if a page or an image couldn't be put in its folder.
+  claim before output.Output.finish(_, _) { io.save never failed and io.rename_new never failed }
+
   for seat, hand in drawn.hands {
     student = students[seat]
     out.add_student(
@@ -77,6 +80,9 @@ fn save(out: Output, students: [Student], plan: Plan, drawn: Draw) {
 }
 
 fn run(options: Options) -> Exit {
+  // Exit codes 0 and 1 mean that the draw was published.
+  claim if succeeds { output.Output.finish returned _ }
+
   (students, plan, museums) = {
     students = roster.parse(io.read_text(options.roster.path()))
     museums = Museums { cleveland: cleveland.configured(), chicago: chicago.configured() }

@@ -34,6 +34,11 @@ pub fn Output.give_image(self, hash: Str, folder: Str, name: Str) {
 }
 
 pub fn Output.finish(self, report: Str) {
+  // The draw gets its real name only once all of it is on the disk.
+  claim before io.rename_new(from, _, _) { io.save returned _ and io.sync_tree(from) returned _ }
+  claim before io.save(_, _, _) { io.sync_tree never called }
+  claim if succeeds { io.rename_new(@unfinished, @destination, true) returned _ }
+
   io.save("{@unfinished}/report.txt", report, durable: false)
   io.sync_tree(@unfinished)
   io.rename_new(@unfinished, @destination)

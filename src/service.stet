@@ -57,6 +57,21 @@ const jpeg_end: List<u8> = [0xff, 0xd9]
 // Returns none only if the museum has no usable image. Any other trouble might pass, so it's a
 // failure: to skip the work would give the same seed different sets on another day.
 pub fn fetch_jpeg(images: web.Client, address: Str) -> List<u8>? {
+  claim if succeeds {
+    every web.Client.request(_, _, _) failed e {
+      e.source is :peer and (e.code == "404" or e.code == "410")
+    }
+  }
+
+  // A reply that may be the start of a JPEG is never taken for a broken image.
+  claim if succeeds and result is none {
+    every web.Client.request(_, _, _) returned response {
+      not response.truncated
+        and not response.body.starts_with(jpeg_start)
+        and not (response.maybe_truncated and jpeg_start.starts_with(response.body))
+    }
+  }
+
   path = try images.site.path_to(try web.escape_reference(address))
   response = images.request(path, web.Request { max_redirects: 3 }) catch e {
     if e.source is :peer and (e.code == "404" or e.code == "410") { return none }
