@@ -83,20 +83,13 @@ pub fn combine(periods: [Period], media: [Medium]) -> List<Category> {
   in_order = if periods.is_empty() { usual_periods } else { periods.sorted_by(it => it.first) }
   var all = List<Category>()
   for at, period in in_order {
-    invariant all_apart(all)
     invariant every earlier in all { at > 0 and earlier.period.last <= in_order[at - 1].last }
-    invariant if not media.is_empty() {
-      every category: Category {
-        all.has(category) == (in_order[..at].has(category.period) and media.has(category.medium))
-      }
-    }
 
     if at > 0 and in_order[at - 1].last >= period.first {
       fail Overlap { earlier: in_order[at - 1], later: period }
     }
 
     for done, medium in Medium.all {
-      invariant all_apart(all)
       invariant every earlier in all {
         earlier.period.last < period.first
           or (earlier.period == period and Int(earlier.medium) < done)

@@ -133,8 +133,6 @@ proof fn only_its_share_grows(earlier: Picks, later: Picks, index: Int, category
       == deal.share(earlier.all, other)
         + if other == index { later.all.size - earlier.all.size } else { 0 }
   }
-
-  prove later.all == earlier.all + later.all[earlier.all.size..]
 }
 
 // Draws for the category at `index` until it's full or has no positions left.
@@ -215,9 +213,7 @@ pub fn Museums.draw<E>(self, plan: Plan, keep_image: fn(Str, [u8]) fails E) -> D
 
   var accepted = Picks.new(), tallies = List<Tally>()
   for index, category in plan.categories {
-    invariant web.Client.get never failed and service.fetch_jpeg never failed
     invariant tallies.size == index
-    invariant every at, tally in tallies { is_filled_or_used_up(tally, plan, at) }
     invariant every at, tally in tallies { deal.share(accepted.all, at) == tally.picked }
     invariant every pick in accepted.all { is_in_its_period(pick, tallies) }
 

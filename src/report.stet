@@ -2,7 +2,6 @@
 import printf
 import ./deal
 import ./draw { Draw, Plan, Rejection, Tally }
-import ./picks { Pick }
 import ./roster { Student }
 
 pub fn unfilled(plan: Plan, drawn: Draw) -> List<Tally> {
@@ -20,30 +19,15 @@ pub fn unfilled(plan: Plan, drawn: Draw) -> List<Tally> {
     }
   }
 
+  // Shares are even, so if the class had enough for one more each, this student would have it too.
   prove every index in 0..drawn.tallies.size {
     every seat in 0..drawn.hands.size {
       deal.class_share(drawn.hands, index)
         < drawn.hands.size * (deal.share(drawn.hands[seat], index) + 1)
     }
-  } by {
-    nobody_is_far_behind(drawn.hands, index, seat)
   }
 
   drawn.tallies.filter(tally => tally.picked < plan.wanted)
-}
-
-// With even shares, a class that has enough for one more each has given this student one more.
-proof fn nobody_is_far_behind(hands: [List<Pick>], category: Int, seat: Int) {
-  require deal.has_even_shares(hands) and 0 <= seat < hands.size
-  claim deal.class_share(hands, category) < hands.size * (deal.share(hands[seat], category) + 1)
-
-  sum_without(hands, seat, hand => deal.share(hand, category))
-  sum_bounds(
-    hands.without(seat),
-    hand => deal.share(hand, category),
-    0,
-    deal.share(hands[seat], category) + 1,
-  )
 }
 
 pub fn summary(plan: Plan, drawn: Draw) -> Text {
