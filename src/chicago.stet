@@ -148,6 +148,12 @@ pub fn Service.page_holding(self, edit search: Search, position: Size) -> Page {
 }
 
 fn Service.read_work(self, record: json.Node) -> Work {
+  claim if succeeds {
+    (result.terms == :public_domain)
+      == (record.at("is_public_domain").as_bool() == true
+        and service.is_null_or_blank(record.at("copyright_notice")))
+  }
+
   id = record.at("id").int()
   is_free = record.at("is_public_domain").as_bool() == true
     and not service.has_notice(record.at("copyright_notice"))

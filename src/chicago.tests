@@ -28,7 +28,9 @@ test "a record gives a caption, a credit and an image" {
 
 test "only the public domain with no copyright notice is clear" {
   expect work_in(record.replace("true", each("false", "null", `"true"`, "1"))).terms == :unclear
-  expect work_in(record.replace("null", `"© The Estate"`)).terms == :unclear
+  notice = each(`"© The Estate"`, `"©"`, "true", "0", "[]")
+  expect work_in(record.replace("null", notice)).terms == :unclear
+  expect work_in(record.replace("null", each(`""`, `" "`))).terms == :public_domain
   expect work_in(`{"id": 1}`).terms == :unclear
 }
 

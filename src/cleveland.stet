@@ -55,6 +55,12 @@ pub fn Service.page_holding(self, search: Search, position: Size) -> Page {
 }
 
 fn read_work(record: json.Node) -> Work {
+  claim if succeeds {
+    (result.terms == :public_domain)
+      == (record.at("share_license_status").as_text() == "CC0"
+        and service.is_null_or_blank(record.at("copyright")))
+  }
+
   is_free = record.at("share_license_status").as_text() == "CC0"
     and not service.has_notice(record.at("copyright"))
 

@@ -30,7 +30,8 @@ test "a record gives a caption, a credit and an image" {
 test "only CC0 with no copyright notice is clear" {
   status = each(`"Copyrighted"`, `"Other"`, `"CC0?"`, `""`, "null", "true")
   expect work_in(record.replace(`"CC0"`, status)).terms == :unclear
-  expect work_in(record.replace("null", each(`"© The Estate"`, "[]"))).terms == :unclear
+  expect work_in(record.replace("null", each(`"© The Estate"`, `"©"`, "[]"))).terms == :unclear
+  expect work_in(record.replace("null", each(`""`, `" "`))).terms == :public_domain
   expect work_in(`{"id": 1}`) == Work { museum: :cleveland, id: 1, terms: :unclear }
 }
 
