@@ -36,6 +36,7 @@ test "only the public domain with no copyright notice is clear" {
 
 test "a small image is asked for at its own width" {
   expect work_in(record.replace("12614", "500")).image_address.contains("/full/500,/")
+  expect work_in(record.replace("12614", each("null", "0"))).image_address.contains("/full/843,/")
 }
 
 test "an image's id can't lead elsewhere" {
@@ -43,6 +44,14 @@ test "an image's id can't lead elsewhere" {
 }
 
 const prints = Category { period: categories.Period { first: 1400, last: 1599 }, medium: :print }
+
+test "a search goes to the museum's own address, and names its caller" {
+  var http = web.FakeHttp { replies: [web.reply(200, `{"pagination": {"total": 0}, "data": []}`)] }
+  with Http = edit http { expect configured().search(prints).total == 0 }
+
+  expect http.sent[0].url.starts_with("https://api.artic.edu/api/v1/artworks/search?params=")
+  expect http.sent[0].header("aic-user-agent") == "fairdraw"
+}
 
 test "every position is found among unevenly spread ids, and no range is counted twice" {
   ids = List.filled_by(each(1, 1000, 1001, 2500), i => if i < 1500 { i } else { i * i })

@@ -56,6 +56,11 @@ test "one call counts a category, and one more fetches the page of a position" {
   )
 }
 
+test "an image on the museum's own host is fetched" {
+  address = "https://openaccess-cdn.clevelandart.org/1926.211/1926.211_web.jpg"
+  expect configured().images.site.path_to(address) is not none
+}
+
 test "a page that doesn't match the count is a failure" {
   with Http = web.FakeHttp { replies: [each(results(51, 20), results(50, 19), results(50, 21))] } {
     expect configured().page_holding(Search { category: prints, total: 50 }, 0) fails error.Error {

@@ -67,8 +67,13 @@ pub FakeMuseums is Peers {
 // Chicago's images are all this small, and it won't enlarge one.
 const chicago_width = 600
 
+// An image called "moved" is redirected to "hare", at Cleveland's form of address.
 fn FakeMuseums.send_image(edit self, image: Str) -> FakeResponse {
   if image == "gone" { return FakeResponse { status: 404 } }
+  if image == "moved" {
+    return FakeResponse { status: 301, headers: [("location", "/hare")] }
+  }
+
   @images_sent.push(image)
   FakeResponse { binary_body: jpeg_of(image) }
 }

@@ -132,12 +132,28 @@ test "every part of a caption and a credit gets from the museum to the page" {
   })
 }
 
+test "images are compared by all of their bytes, wherever they come from" {
+  sky = "x".repeat(2000)
+  items: List<Item> = [
+    Item { id: 1, title: "Hare", image: "hare" },
+    Item { id: 2, title: "Rabbit", image: "moved" },
+    Item { id: 3, title: "Dawn", image: "{sky}1{sky}" },
+    Item { id: 4, title: "Dusk", image: "{sky}2{sky}" },
+  ]
+  with_museums(items, [], () => {
+    run = run_command("class out --seed 1 --each 2 {early_prints}")
+    expect run.stdout.contains("3 of 6, drawn from 4 listed (rejected: 1 already picked)")
+  })
+}
+
 test "an earlier draw is never replaced" {
   with_museums(prints("a", 9), [], () => {
     expect run_command("class out --seed 1 {early_prints}").exit_code == 0
     before = files_in("out")
+    since = checkpoint()
     run = run_command("class out --seed 1 --each 2 {early_prints}")
     expect run.exit_code == 4 and run.stderr.contains("draw-1") and files_in("out") == before
+    expect since.outgoing_calls("GET").is_empty()
   })
 }
 

@@ -17,4 +17,5 @@ test "different titles have different names, in any script" {
 test "an untitled or anonymous work has no name" {
   expect name_of("Degas", each("", "Untitled", "[untitled]")) is none
   expect name_of(each("", "Anonymous", "Unknown Artist", "Artist unknown"), "Portrait") is none
+  expect name_of("Unidentified artist", "Portrait") is none
 }
