@@ -168,12 +168,27 @@ test "whatever fails, a draw is whole or absent, and the next run makes the same
     // Only a run that reported success promises that its draw is on the disk.
     scenarios.power_loss()
     if files_in("out/draw-1").is_empty() {
-      expect run.exit_code is 2 | 3 | 4 | 137
+      expect run.exit_code is 2 | 3 | 4 | 137 | 143  // The last two are SIGKILL and SIGTERM.
       expect run_command("class out --seed 1 {early_prints}").exit_code == 0
       scenarios.power_loss()
     }
 
     expect files_in("out/draw-1") == expected
+  })
+}
+
+test "a run that gets SIGTERM halfway saves no draw, and the next run makes it" {
+  with_museums(prints("a", 1), prints("b", 2), () => {
+    expect run_command("class calm --seed 1 {early_prints}").exit_code == 0
+    set_peer("chicago-images", :slow(10s))
+    running = scenarios.start_command("class out --seed 1 {early_prints}")
+    scenarios.wait(15s)
+    running.signal(:term)
+    expect running.wait_for_exit(5s) == 143
+    expect files_in("out/draw-1").is_empty() and not files_in("out").is_empty()
+
+    expect run_command("class out --seed 1 {early_prints}").exit_code == 0
+    expect files_in("out") == files_in("calm")
   })
 }
 
