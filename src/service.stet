@@ -58,6 +58,20 @@ pub fn has_notice(node: json.Node) -> Bool {
 const jpeg_start: List<u8> = [0xff, 0xd8, 0xff]
 const jpeg_end: List<u8> = [0xff, 0xd9]
 
+// A segment before the picture may hold a thumbnail, which has an end mark of its own.
+fn ends_after_picture(jpeg: [u8]) -> Bool {
+  var at = 2
+  while jpeg.be16(at) is some(mark) {
+    match mark {
+      0xffda => return jpeg.ends_with(jpeg_end)  // The picture starts here.
+      0xffff => at += 1                          // This is padding.
+      else => at += 2 + Int(jpeg.be16(at + 2) else return false)
+    }
+  }
+
+  false
+}
+
 // Returns none only if the museum has no usable image. Any other trouble might pass, so it's a
 // failure: to skip the work would give the same seed different sets on another day.
 pub fn fetch_jpeg(images: web.Client, address: Str) -> List<u8>? {
@@ -71,8 +85,8 @@ pub fn fetch_jpeg(images: web.Client, address: Str) -> List<u8>? {
   claim if succeeds and result is none {
     every web.Client.request(_, _, _) returned response {
       not response.truncated
-        and not response.body.starts_with(jpeg_start)
-        and not (response.maybe_truncated and jpeg_start.starts_with(response.body))
+        and not response.body.starts_with([0xff, 0xd8, 0xff])
+        and not (response.maybe_truncated and [0xff, 0xd8, 0xff].starts_with(response.body))
     }
   }
 
@@ -86,7 +100,7 @@ pub fn fetch_jpeg(images: web.Client, address: Str) -> List<u8>? {
 
   // The cut may come before a JPEG's first mark is whole, or before its first byte.
   may_be_jpeg = jpeg_start.starts_with(body.first_items(jpeg_start.size))
-  if response.maybe_truncated and may_be_jpeg and not body.ends_with(jpeg_end) {
+  if response.maybe_truncated and may_be_jpeg and not ends_after_picture(body) {
     fail error.other("an image was cut short")
   }
 

@@ -1,4 +1,10 @@
-const jpeg: List<u8> = [0xff, 0xd8, 0xff, 0xe0, 0xff, 0xd9]
+// As in many real ones, a segment before the picture holds a thumbnail, with its own end mark.
+const jpeg: List<u8> = concat([
+  [0xff, 0xd8],
+  [0xff, 0xe1, 0, 8, 0xff, 0xd8, 0xff, 0xda, 0xff, 0xd9],
+  [0xff, 0xff, 0xda, 0, 2, 7],  // The picture, whose mark has a byte of padding.
+  [0xff, 0xd9],
+])
 
 fn fetch(replies: List<web.SendResult>, address: Str = "https://img.example/a.jpg") -> List<u8>? {
   with Http = web.FakeHttp { replies } { fetch_jpeg(client("https://img.example"), address) }
@@ -51,6 +57,11 @@ test "a reply that doesn't say what it is isn't taken for a broken image" {
 
 test "an image that's cut off at any byte is a failure, and not a missing image" {
   expect fetch([image(jpeg[..each(0..jpeg.size)], maybe_truncated: true)]) fails error.Error { .. }
+}
+
+test "bytes that have no end mark are never taken for a whole JPEG" (rest: List<u8>) {
+  body = concat([jpeg[..3], rest, [0]])
+  expect fetch([image(body, maybe_truncated: true)]) fails error.Error { .. }
 }
 
 test "an image that ends with its connection is taken if it's whole, and skipped if it's no JPEG" {
