@@ -5,6 +5,7 @@
 - Do the live services match the clients? Both were written from memory of the published APIs, with no network. A first real run should confirm that:
   - Cleveland returns a search in the same order each time. No order is asked for, and rule 3 depends on it.
   - Cleveland's date filter goes by the year in which a work was begun. If it needs both dates inside the period, works that straddle a boundary are never drawn.
+  - Both send a work's copyright notice in the field that's asked for. A record without that field is taken to have no notice, so a wrong name would hide them all. If both always send it, as null when there's none, its absence should make the terms unclear.
   - Chicago's type ids are those in src/chicago.stet, and it serves a search's first 1,000 results.
 - Should a draw give up on a category in which nearly everything is rejected? It doesn't, so that a reported shortage is real. If a museum's images all went missing, it would read that museum's whole category.
 - Should each museum supply half? It doesn't: each listed work has the same chance, so the larger collection supplies more.
@@ -19,10 +20,11 @@
 7. A draw is saved whole or not at all, and never replaces an earlier one.
 
 ## Other rules
-- Reuse terms are clear only if Cleveland says CC0 or Chicago says public domain, and the record has no copyright notice.
+- Reuse terms are clear only if Cleveland says CC0 or Chicago says public domain, and the record has no copyright notice. A blank one counts as none.
 - Two works are duplicates if they have the same record, the same image file, or the same artist and title, ignoring case, accents and punctuation. That holds across museums and categories, so a class gets only one Rembrandt "Self-Portrait". Untitled and anonymous works are compared by record and image alone.
 - Duplicates are only looked for within one draw. Another seed may repeat a work.
 - An image is unusable if it has no valid address on the museum's image host, gets a 404 or 410, or is an image but not a JPEG. Any other trouble stops the draw, after five tries if it looks temporary.
+- An image that's sent with no length stops the draw if it may be a JPEG that was cut off.
 - A page that disagrees with its museum's count stops the draw.
 - A work with no year is in no period.
 - A short category isn't made up from another. The seed chooses who is dealt to first, and the deal goes on round the roster from one category to the next.

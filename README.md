@@ -35,15 +35,26 @@ Chicago allows 60 calls a minute, so expect a class of 30 to take some minutes. 
 | 4 | The sets couldn't be saved, this seed's draw is already there, or another run is using the folder |
 
 ## What's proved
-- In a draw, no two works have the same museum record, the same image hash, or the same artist and title, whether they go to two students or to one. How artists and titles are compared is only tested.
-- Every work in a draw was read as public domain. Reading the terms from a museum's record is only tested.
-- Students' shares of each category differ by at most one, and so do the sizes of their sets. That a work belongs in its category is only tested.
-- No position in a category is drawn twice, and a category ends short only after as many draws as the museums listed works. Finding the work at a position is only tested.
+Each line ends with where its proof stops. They say what holds if a draw finishes. That a sound request does finish is only tested.
+
+- **No repeats.** In a draw, no two works have the same museum record, the same image hash, or the same artist and title, whether they go to two students or to one. Hashing the images, and how artists and titles are compared, are only tested.
+- **Reuse terms.** Every work in a draw was read as public domain. A record is read so just when it says CC0 or public domain, and its copyright notice is absent or blank. Asking the museums for those fields is only tested.
+- **No false duplicates.** The list of picks turns a work away only if its terms are unclear or it repeats an earlier pick. The counts of rejections in the report are only tested.
+- **Even shares.** Students' shares of each category differ by at most one, and so do the sizes of their sets. Who is dealt to first is only tested.
+- **Categories.** Each work was begun in its category's period, and no two categories of one medium share a year. If both periods and media are given, the categories are just those. Reading a work's year, searching for the right medium and years, and the default categories are only tested.
+- **Shortages.** A category's count is the number of works that the students really have. It's among the unfilled just when the class has too few, and so whenever any student has. Printing that, and the exit code, are only tested.
+- **Using up a category.** The shuffle gives no position twice, and a category ends short only after as many draws as the two museums listed works. Reading their counts, and finding the work at a position, are only tested.
+- **Failed calls.** A call for a count, a page or an image that fails for good stops the draw, unless it's an image's 404 or 410. An image that begins as a JPEG, or is cut off before it could, is never taken for an unusable one. Noticing a later cut, or a reply that's malformed, is only tested.
+- **Publishing.** A draw's folder gets its real name only after it's synced, and not if a page or an image couldn't be put in it. What that leaves after a crash is only tested.
 
 ## What's only tested
+- The folders, pages and report show the draw that was made, with the right names, categories, captions and credits. On generated collections they're compared with a plain draw (src/plain_draw.tests), which also notices if a change gives an old seed new sets.
 - The same seed gives the same files, even on a bad network.
-- Picks are spread evenly over both collections, and only the pages needed are fetched.
-- The folders, pages and report show the draw that was made.
-- A draw is saved whole or not at all, despite a kill, a power cut, a failing disk or a second run.
+- Picks are spread evenly over both collections, and only the pages needed are fetched, each once for its category.
+- A draw is saved whole or not at all, and never replaces another, despite a kill, a power cut, a failing disk or a second run.
+- Calls to Chicago stay within its limits.
 
+The stand-ins send only the fields that are asked for. But their field names and type ids come from the same memory as the program's, so the tests catch a change to those, and not a mistake in both.
+
+## What's checked as it runs
 Each page of results is checked, as it arrives, against the count that the museum gave.
