@@ -83,6 +83,7 @@ pub fn combine(periods: [Period], media: [Medium]) -> List<Category> {
   in_order = if periods.is_empty() { usual_periods } else { periods.sorted_by(it => it.first) }
   var all = List<Category>()
   for at, period in in_order {
+    // The previous period ends last of those so far, so only it can overlap this one.
     invariant every earlier in all { at > 0 and earlier.period.last <= in_order[at - 1].last }
 
     if at > 0 and in_order[at - 1].last >= period.first {
