@@ -146,6 +146,15 @@ test "images are compared by all of their bytes, wherever they come from" {
   })
 }
 
+test "a mirror of Cleveland's images is used, whichever of the two hosts a record names" {
+  with_museums(prints("a", 3), [], () => {
+    Peers.image_host =
+      each("https://openaccess-cdn.clevelandart.org", peer_address("cleveland-images"))
+    run = run_command("class out --seed 1 {early_prints}")
+    expect run.stdout.contains("3 of 3, drawn from 3 listed\n") and Peers.images_sent.size == 3
+  })
+}
+
 test "an earlier draw is never replaced" {
   with_museums(prints("a", 9), [], () => {
     expect run_command("class out --seed 1 {early_prints}").exit_code == 0
