@@ -24,7 +24,8 @@ pub fn jpeg_of(image: Str) -> List<u8> { concat([[0xff, 0xd8, 0xff], image, [0xf
 pub shared data FakeMuseums {
   cleveland: List<Item> = [],
   chicago: List<Item> = [],  // in the order of their ids
-  image_host: Text = "",     // Cleveland's, since its records give whole addresses
+  // Cleveland's records give whole addresses, and it knows nothing of a mirror.
+  image_host: Text = "https://openaccess-cdn.clevelandart.org",
   // Unless this is set, they ignore the filters on reuse terms and images, so that the draw has to
   // check those itself.
   obeys_filters: Bool = false,

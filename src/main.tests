@@ -14,7 +14,6 @@ with Peers = FakeMuseums {}
 fn with_museums(take in_cleveland: List<Item>, take in_chicago: List<Item>, scene: fn()) {
   Peers.cleveland = in_cleveland
   Peers.chicago = in_chicago
-  Peers.image_host = peer_address("cleveland-images")
   variables = fake_museums.addresses()
   scenarios.run(
     main,

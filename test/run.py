@@ -26,7 +26,7 @@ def cleveland_results(query):
         "title": f"Study {base + at}",
         "creators": [{"description": "Ada Quill (Dutch)"}],
         "creation_date_earliest": year,
-        "images": {"web": {"url": f"{url}/images/cleveland{base + at}.jpg"}},
+        "images": {"web": {"url": f"https://openaccess-cdn.clevelandart.org/{base + at}.jpg"}},
     } for at in positions]}
 
 
