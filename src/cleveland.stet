@@ -6,11 +6,14 @@ import ./categories { Category, Medium }
 import ./service { Page, page_size, text_of }
 import ./works { Work }
 
+const own_images: Url = "https://openaccess-cdn.clevelandart.org"
+const own_image_site = web.site(own_images)
+
 pub type Service { api: web.Client, pub readonly images: web.Client }
 
 pub fn configured() -> Service {
   api: Url = settings.url("CLEVELAND_URL") else "https://openaccess-api.clevelandart.org/api"
-  images: Url = settings.url("CLEVELAND_IMAGES_URL") else "https://openaccess-cdn.clevelandart.org"
+  images: Url = settings.url("CLEVELAND_IMAGES_URL") else own_images
   Service { api: service.client(api), images: service.client(images) }
 }
 
@@ -49,12 +52,12 @@ pub fn Service.page_holding(self, search: Search, position: Size) -> Page {
 
   start = position - position % page_size
   reply = @ask(search.category, start, page_size)
-  found = reply.at("data").list(record => read_work(record))
+  found = reply.at("data").list(record => @read_work(record))
   service.check_page(search.total, start, reply.at("info").at("total").int(), found.size)
   Page { start, works: found }
 }
 
-fn read_work(record: json.Node) -> Work {
+fn Service.read_work(self, record: json.Node) -> Work {
   claim if succeeds {
     (result.terms == :public_domain)
       == (record.at("share_license_status").as_text() == "CC0"
@@ -67,6 +70,7 @@ fn read_work(record: json.Node) -> Work {
   // A creator is described as in "Albrecht Dürer (German, 1471–1528)".
   creator = record.at("creators").item(0)
   (name, _) = text_of(creator.at("description")).cut('(')
+  image = text_of(record.at("images").at("web").at("url"))
   Work {
     museum: :cleveland,
     id: record.at("id").int(),
@@ -79,6 +83,11 @@ fn read_work(record: json.Node) -> Work {
     technique: text_of(record.at("technique")),
     credit: text_of(record.at("creditline")),
     page_address: text_of(record.at("url")),
-    image_address: text_of(record.at("images").at("web").at("url")),
+    image_address: @mirrored(image) else image,
   }
+}
+
+// Records name the museum's own image host, even when a mirror stands in for it.
+fn Service.mirrored(self, address: Str) -> Text? {
+  @images.site.address_of(try own_image_site.path_to(try web.escape_reference(address)))
 }

@@ -8,7 +8,7 @@ const record = """
    "images": \{"web": \{"url": "https://cdn.example/1926.211_web.jpg"}}}
   """
 
-fn work_in(text: Str) -> Work { read_work(json.parse(text).root()) }
+fn work_in(text: Str) -> Work { configured().read_work(json.parse(text).root()) }
 
 test "a record gives a caption, a credit and an image" {
   expect work_in(record) == Work {
@@ -59,6 +59,14 @@ test "one call counts a category, and one more fetches the page of a position" {
 test "an image on the museum's own host is fetched" {
   address = "https://openaccess-cdn.clevelandart.org/1926.211/1926.211_web.jpg"
   expect configured().images.site.path_to(address) is not none
+}
+
+test "an image has the same path on a mirror, however it's spelled" {
+  (name, sent) = each(("a/b", "a/b"), ("a b", "a%20b"), ("a%20b", "a%20b"), ("é", "%C3%A9"))
+  museum = Service { ..configured(), images: service.client("https://mirror.example/cma") }
+  text = record.replace("cdn.example/1926.211_web", "openaccess-cdn.clevelandart.org/{name}")
+  work = museum.read_work(json.parse(text).root())
+  expect work.image_address == "https://mirror.example/cma/{sent}.jpg"
 }
 
 test "a page that doesn't match the count is a failure" {
