@@ -145,6 +145,19 @@ test "images are compared by all of their bytes, wherever they come from" {
   })
 }
 
+// Draws from two museums that each have an impression of this artist's one print.
+fn check_dealt_once(artist: Str) {
+  print = Item { id: 1, title: "Hare", artist, image: "one" }
+  with_museums([print], [Item { ..print, image: "other" }], () => {
+    run = run_command("class out --seed 1 {early_prints}")
+    expect run.stdout.contains("1 of 3, drawn from 2 listed (rejected: 1 already picked)")
+  })
+}
+
+test "a work is dealt once if its artist's name has a part in parentheses" {
+  check_dealt_once(each("El Greco (Domenikos Theotokopoulos)", "Jean (Hans) Arp"))
+}
+
 test "a mirror of Cleveland's images is used, whichever of the two hosts a record names" {
   with_museums(prints("a", 3), [], () => {
     Peers.image_host =
