@@ -158,6 +158,20 @@ test "a work is dealt once if its artist's name has a part in parentheses" {
   check_dealt_once(each("El Greco (Domenikos Theotokopoulos)", "Jean (Hans) Arp"))
 }
 
+table NamePart | text: Str {
+  word         | " Quill"
+  initial      | " J."
+  comma        | ","
+  open         | " ("
+  close        | ")"
+}
+
+type NameParts = List<NamePart> where it.size <= 8
+
+test "an artist whom both museums call by one name is one artist" (parts: NameParts) {
+  check_dealt_once("Ada{parts.map(part => part.text).join("")}")
+}
+
 test "a mirror of Cleveland's images is used, whichever of the two hosts a record names" {
   with_museums(prints("a", 3), [], () => {
     Peers.image_host =
