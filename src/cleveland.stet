@@ -69,7 +69,7 @@ fn Service.read_work(self, record: json.Node) -> Work {
 
   // A creator is described as in "Albrecht Dürer (German, 1471–1528)".
   creator = record.at("creators").item(0)
-  (name, _) = text_of(creator.at("description")).cut('(')
+  name = works.without_asides(text_of(creator.at("description")).cut_last('(').0)
   image = text_of(record.at("images").at("web").at("url"))
   Work {
     museum: :cleveland,

@@ -27,6 +27,12 @@ test "a record gives a caption, a credit and an image" {
   }
 }
 
+test "an artist's name is whole, and has nothing that's in parentheses" {
+  description = each("Jean Arp", "Jean (Hans) Arp (French)", "Jean Arp (French (?), 1886), artist")
+  work = work_in(record.replace("Albrecht Dürer (German, 1471–1528)", description))
+  expect work.artist == "Jean Arp" and work.attribution == "after Jean Arp"
+}
+
 test "only CC0 with no copyright notice is clear" {
   status = each(`"Copyrighted"`, `"Other"`, `"CC0?"`, `""`, "null", "true")
   expect work_in(record.replace(`"CC0"`, status)).terms == :unclear

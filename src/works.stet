@@ -35,11 +35,25 @@ const placeholder_artists: List<Text> = ["", "anonymous", "unknown", "unidentifi
 // Returns what every copy of this work has in common, such as two impressions of one print: its
 // artist and title. Returns none if those don't single out a work, as "Untitled" doesn't.
 pub fn Work.name(self) -> Text? {
-  artist = plain_words(@artist)
+  artist = plain_words(without_asides(@artist))
   title = plain_words(@title).join(" ")
   person = artist.filter(word => word != "artist").join(" ")
   if placeholder_titles.has(title) or placeholder_artists.has(person) { return none }
   "{artist.join(" ")}/{title}"
+}
+
+// Leaves out what's in parentheses, such as an artist's other name.
+pub fn without_asides(text: Str) -> Text {
+  var kept = "", depth = 0
+  for char in text.chars {
+    match char {
+      '(' => depth += 1
+      ')' if depth > 0 => depth -= 1
+      else => if depth == 0 { kept.push_char(char) }
+    }
+  }
+
+  unicode.words(kept).join(" ")
 }
 
 // Splits a text into lower-case words, without accents or punctuation.
