@@ -9,6 +9,18 @@ test "a name ignores case, accents, spacing and punctuation" {
     == "albrecht durer/knight death and the devil"
 }
 
+test "two spellings of one artist or title give one name" {
+  (one, other) = each(
+    ("The Artist's Mother", "The Artists Mother"),
+    ("J.M.W. Turner", "JMW Turner"),
+    ("Hammershøi", "Hammershoi"),
+    ("Le Bœuf", "Le Boeuf"),
+    ("Melen\u{ad}colia\u{200e}", "Melencolia"),
+  )
+  expect name_of(one, "Hare") == name_of(other, "Hare")
+  expect name_of("Goya", one) == name_of("Goya", other)
+}
+
 test "different titles have different names, in any script" {
   expect name_of("Goya", "Plate 1") != name_of("Goya", "Plate 2")
   expect name_of("北斎", "凱風快晴") != name_of("北斎", "山下白雨")
