@@ -21,6 +21,39 @@ test "two spellings of one artist or title give one name" {
   expect name_of("Goya", one) == name_of("Goya", other)
 }
 
+table Spelling      | written: Str | plain: Str {
+  letter            | "n"          | "n"
+  capital           | "N"          | "n"
+  accent            | "É"          | "e"
+  loose_accent      | "e\u{301}"   | "e"
+  slashed           | "Ø"          | "o"
+  barred            | "ł"          | "l"
+  ligature          | "œ"          | "oe"
+  apostrophe        | "’"          | ""
+  apostrophe_letter | "\u{2bc}"    | ""
+  period            | "."          | ""
+  hyphen            | "-"          | ""
+  dash              | "–"          | " "
+  fixed_space       | "\u{a0}"     | " "
+  invisible         | "\u{200b}"   | ""
+}
+
+test "any spelling has the name that its plain letters have" (spellings: List<Spelling>) {
+  written = spellings.map(it => it.written).join("")
+  plain = spellings.map(it => it.plain).join("")
+  expect name_of(written, "Hare") == name_of(plain, "Hare")
+  expect name_of("Goya", written) == name_of("Goya", plain)
+}
+
+test "plates with different numbers have different names" {
+  var names = Set<Text>()
+  for first in 0..30 {
+    for rest in ["", "-1", ", 2", " 12", ".1.2"] {
+      expect names.add(name_of("Goya", "Plate {first}{rest}") else panic("it has no name"))
+    }
+  }
+}
+
 test "different titles have different names, in any script" {
   expect name_of("Goya", "Plate 1") != name_of("Goya", "Plate 2")
   expect name_of("北斎", "凱風快晴") != name_of("北斎", "山下白雨")
