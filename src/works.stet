@@ -1,4 +1,5 @@
 // What the draw knows about a work of art, whichever museum it comes from.
+import text_search
 import unicode
 
 pub table Museum | title: Str {
@@ -36,10 +37,25 @@ const placeholder_artists: List<Text> = ["", "anonymous", "unknown", "unidentifi
 // artist and title. Returns none if those don't single out a work, as "Untitled" doesn't.
 pub fn Work.name(self) -> Text? {
   artist = plain_words(without_asides(@artist))
-  title = plain_words(@title).join(" ")
+  title = run_together(plain_words(@title))
   person = artist.filter(word => word != "artist").join(" ")
   if placeholder_titles.has(title) or placeholder_artists.has(person) { return none }
-  "{artist.join(" ")}/{title}"
+  "{run_together(artist)}/{title}"
+}
+
+// Punctuation may or may not part two words, as in "J.M.W." and "JMW". So only numbers are kept
+// apart, as in "Plate 1-2" and "Plate 12".
+fn run_together(words: [Text]) -> Text {
+  var joined = ""
+  for word in words {
+    if joined.bytes.last() is some('0'..='9') and word.get(0) is some('0'..='9') {
+      joined.push(' ')
+    }
+
+    joined.add(word)
+  }
+
+  joined
 }
 
 // Leaves out what's in parentheses, such as an artist's other name.
@@ -60,11 +76,14 @@ pub fn without_asides(text: Str) -> Text {
 pub fn plain_words(text: Str) -> List<Text> {
   var letters = ""
   for char in unicode.nfkd(unicode.fold_full(text)).chars {
-    if not char is '\u{300}'..='\u{36f}' { letters.push_char(char) }
+    if char is '\u{300}'..='\u{36f}' or unicode.is_default_ignorable(char) { continue }
+    letters.push_char(char)
   }
 
+  // Letters such as ø and œ have no accent to split off.
+  folded = text_search.fold(letters)
   unicode
-    .split_where(letters, char => char.is_space() or unicode.is_punctuation_or_symbol(char))
+    .split_where(folded, char => char.is_space() or unicode.is_punctuation_or_symbol(char))
     .filter(word => not word.is_empty())
     .map(word => copy word)
 }

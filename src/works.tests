@@ -4,9 +4,9 @@ fn name_of(artist: Str, title: Str) -> Text? {
 
 test "a name ignores case, accents, spacing and punctuation" {
   expect name_of("Albrecht Dürer", "Knight, Death, and the Devil")
-    == "albrecht durer/knight death and the devil"
+    == "albrechtdurer/knightdeathandthedevil"
   expect name_of("ALBRECHT  DURER", " Knight, Death and the Devil.")
-    == "albrecht durer/knight death and the devil"
+    == "albrechtdurer/knightdeathandthedevil"
 }
 
 test "two spellings of one artist or title give one name" {
