@@ -33,6 +33,14 @@ test "another museum may use the same id, and another artist the same title" {
   expect after_melencolia(Work { ..melencolia(), id: 2, artist: "Jan Wierix" }, "bb") is none
 }
 
+test "two portraits by unidentified photographers are two works" {
+  var picks = Picks.new()
+  for id in 0..2 {
+    work = Work { ..melencolia(), id, artist: "Unidentified Photographer", title: "Portrait" }
+    expect picks.offer(work, "{id}", 0) is none
+  }
+}
+
 test "works with no name aren't duplicates of each other" {
   var picks = Picks.new()
   for id in 0..3 {
