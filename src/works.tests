@@ -64,3 +64,13 @@ test "an untitled or anonymous work has no name" {
   expect name_of(each("", "Anonymous", "Unknown Artist", "Artist unknown"), "Portrait") is none
   expect name_of("Unidentified artist", "Portrait") is none
 }
+
+test "an artist is anonymous whatever their trade or country, unless they're named" {
+  nobody = each("Anonymous", "unknown", "Unidentified")
+  kind = each("artist", "Maker", "Photographer", "engraver", "Italian")
+  expect name_of("{nobody} {kind}", "Portrait") is none
+  expect name_of("{kind}, {nobody}", "Portrait") is none
+  expect name_of("{nobody} {kind}, 16th century", "Portrait") is none
+  expect name_of("Nadar and {nobody} {kind}", "Portrait") is not none
+  expect name_of("Nadar ({kind} {nobody})", "Portrait") is not none
+}
