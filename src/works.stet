@@ -31,15 +31,19 @@ pub fn Work.shown_title(self) -> Str {
 }
 
 const placeholder_titles: List<Text> = ["", "untitled"]
-const placeholder_artists: List<Text> = ["", "anonymous", "unknown", "unidentified"]
+
+// That's "Unidentified Photographer" or "Artist unknown", but not "Nadar and unknown assistant".
+fn is_anonymous(artist: [Text]) -> Bool {
+  artist.all(word => word == "artist")
+    or artist.first_items(2).any(word => word is "anonymous" | "unknown" | "unidentified")
+}
 
 // Returns what every copy of this work has in common, such as two impressions of one print: its
 // artist and title. Returns none if those don't single out a work, as "Untitled" doesn't.
 pub fn Work.name(self) -> Text? {
   artist = plain_words(without_asides(@artist))
   title = run_together(plain_words(@title))
-  person = artist.filter(word => word != "artist").join(" ")
-  if placeholder_titles.has(title) or placeholder_artists.has(person) { return none }
+  if placeholder_titles.has(title) or is_anonymous(artist) { return none }
   "{run_together(artist)}/{title}"
 }
 
