@@ -6,6 +6,8 @@ const jpeg: List<u8> = concat([
   [0xff, 0xd9],
 ])
 
+const real_jpeg: [u8] = embed "sample.jpg"  // 8 by 8 pixels, from Go's encoder
+
 fn fetch(replies: List<web.SendResult>, address: Str = "https://img.example/a.jpg") -> List<u8>? {
   with Http = web.FakeHttp { replies } { fetch_jpeg(client("https://img.example"), address) }
 }
@@ -67,6 +69,11 @@ test "bytes that have no end mark are never taken for a whole JPEG" (rest: List<
 test "an image that ends with its connection is taken if it's whole, and skipped if it's no JPEG" {
   expect fetch([image(jpeg, maybe_truncated: true)]) == jpeg
   expect fetch([image("GIF89a", maybe_truncated: each(false, true))]) is none
+}
+
+test "a whole JPEG is taken though it's padded at the end" {
+  padded = concat([real_jpeg, [0, 0]])
+  expect fetch([image(padded, maybe_truncated: each(false, true))]) == padded
 }
 
 test "an image whose address has a space or an accent is still fetched" {
