@@ -76,6 +76,39 @@ test "a whole JPEG is taken though it's padded at the end" {
   expect fetch([image(padded, maybe_truncated: each(false, true))]) == padded
 }
 
+// A segment may hold anything. A scan of the picture has a zero after each 0xff.
+type Part = segment(List<Symbol>) | scan(List<Symbol>)
+type Parts = List<Part> where it.size <= 4
+
+table Symbol | byte: u8 {
+  mark       | 0xff
+  end        | 0xd9
+  picture    | 0xda
+  other      | 7
+}
+
+fn Part.bytes(self) -> List<u8> {
+  match self {
+    :segment(symbols) =>
+      concat([[0xff, 0xe1], u16(symbols.size + 2).be_bytes(), symbols.map(it => it.byte)])
+    :scan(symbols) =>
+      concat([[0xff, 0xda, 0, 2], symbols.map(it => it.byte).replace([0xff], [0xff, 0])])
+  }
+}
+
+test "any JPEG is taken just when it has come as far as its own end" (
+  parts: Parts,
+  after: List<Symbol>,
+) {
+  inside = (parts + [Part.scan([:other])]).flat_map(part => part.bytes())
+  whole = concat([[0xff, 0xd8], inside, [0xff, 0xd9]])
+  padded = whole + after.map(it => it.byte)
+  expect fetch([image(padded, maybe_truncated: true)]) == padded
+  for size in 0..whole.size {
+    expect fetch([image(whole[..size], maybe_truncated: true)]) fails error.Error { .. }
+  }
+}
+
 test "an image whose address has a space or an accent is still fetched" {
   expect fetch([image(jpeg)], "https://img.example/{each("1942.5 a", "é", "a%20b")}.jpg") == jpeg
 }
