@@ -56,16 +56,17 @@ pub fn has_notice(node: json.Node) -> Bool {
 }
 
 const jpeg_start: List<u8> = [0xff, 0xd8, 0xff]
-const jpeg_end: List<u8> = [0xff, 0xd9]
 
-// A segment before the picture may hold a thumbnail, which has an end mark of its own.
-fn ends_after_picture(jpeg: [u8]) -> Bool {
-  var at = 2
+// Says whether a JPEG gets as far as the end mark after its picture. Other bytes may follow that.
+// Segments are skipped by their sizes, since one may hold a thumbnail with an end mark of its own.
+fn reaches_its_end(jpeg: [u8]) -> Bool {
+  var at = 2, has_picture = false
   while jpeg.be16(at) is some(mark) {
+    if mark == 0xffda { has_picture = true }
     match mark {
-      0xffda => return jpeg.ends_with(jpeg_end)  // The picture starts here.
-      0xffff => at += 1                          // This is padding.
-      else => at += 2 + Int(jpeg.be16(at + 2) else return false)
+      0xffd9 => return has_picture
+      0xffc0..=0xffcf | 0xffda..=0xfffe => at += 2 + Int(jpeg.be16(at + 2) else return false)
+      else => at += 1  // This is padding, or part of the picture.
     }
   }
 
@@ -100,7 +101,7 @@ pub fn fetch_jpeg(images: web.Client, address: Str) -> List<u8>? {
 
   // The cut may come before a JPEG's first mark is whole, or before its first byte.
   may_be_jpeg = jpeg_start.starts_with(body.first_items(jpeg_start.size))
-  if response.maybe_truncated and may_be_jpeg and not ends_after_picture(body) {
+  if response.maybe_truncated and may_be_jpeg and not reaches_its_end(body) {
     fail error.other("an image was cut short")
   }
 

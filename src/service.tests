@@ -62,7 +62,7 @@ test "an image that's cut off at any byte is a failure, and not a missing image"
 }
 
 test "bytes that have no end mark are never taken for a whole JPEG" (rest: List<u8>) {
-  body = concat([jpeg[..3], rest, [0]])
+  body = concat([jpeg[..3], rest]).replace([0xff, 0xd9], [0xff, 0])
   expect fetch([image(body, maybe_truncated: true)]) fails error.Error { .. }
 }
 
