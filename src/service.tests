@@ -76,6 +76,11 @@ test "a whole JPEG is taken though it's padded at the end" {
   expect fetch([image(padded, maybe_truncated: each(false, true))]) == padded
 }
 
+test "part of a JPEG is a failure, though it comes with a length of its own" {
+  size = each(real_jpeg.size / 2, 3, 2, 0)
+  expect fetch([image(real_jpeg[..size])]) fails error.Error { .. }
+}
+
 // A segment may hold anything. A scan of the picture has a zero after each 0xff.
 type Part = segment(List<Symbol>) | scan(List<Symbol>)
 type Parts = List<Part> where it.size <= 4
