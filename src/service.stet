@@ -87,8 +87,13 @@ pub fn fetch_jpeg(images: web.Client, address: Str) -> List<u8>? {
     every web.Client.request(_, _, _) returned response {
       not response.truncated
         and not response.body.starts_with([0xff, 0xd8, 0xff])
-        and not (response.maybe_truncated and [0xff, 0xd8, 0xff].starts_with(response.body))
+        and not [0xff, 0xd8, 0xff].starts_with(response.body)
     }
+  }
+
+  // No student gets part of an image, however it was sent.
+  claim if succeeds and result is some(image) {
+    image.starts_with([0xff, 0xd8, 0xff]) and reaches_its_end(image)
   }
 
   path = try images.site.path_to(try web.escape_reference(address))

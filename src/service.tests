@@ -104,13 +104,14 @@ fn Part.bytes(self) -> List<u8> {
 test "any JPEG is taken just when it has come as far as its own end" (
   parts: Parts,
   after: List<Symbol>,
+  maybe_truncated: Bool,
 ) {
   inside = (parts + [Part.scan([:other])]).flat_map(part => part.bytes())
   whole = concat([[0xff, 0xd8], inside, [0xff, 0xd9]])
   padded = whole + after.map(it => it.byte)
-  expect fetch([image(padded, maybe_truncated: true)]) == padded
+  expect fetch([image(padded, maybe_truncated)]) == padded
   for size in 0..whole.size {
-    expect fetch([image(whole[..size], maybe_truncated: true)]) fails error.Error { .. }
+    expect fetch([image(whole[..size], maybe_truncated)]) fails error.Error { .. }
   }
 }
 
