@@ -19,7 +19,9 @@ pub fn prints(prefix: Str, count: Size, first_id: Int = 1) -> List<Item> {
   List.filled_by(count, i => Item { id: first_id + i, title: "{prefix} {i}", image: "{prefix}{i}" })
 }
 
-pub fn jpeg_of(image: Str) -> List<u8> { concat([[0xff, 0xd8, 0xff], image, [0xff, 0xd9]]) }
+pub fn jpeg_of(image: Str) -> List<u8> {
+  concat([[0xff, 0xd8, 0xff, 0xda, 0, 2], image, [0xff, 0xd9]])
+}
 
 pub shared data FakeMuseums {
   cleveland: List<Item> = [],

@@ -251,7 +251,7 @@ test "two runs can't mix their draws in one folder" {
 // Returns what the images in a student's folder show.
 fn images_of(draw: Str, student: Str) -> List<Text> {
   files_in("{draw}/{student}").filter_map((name, contents) => {
-    if name.ends_with(".jpg") { contents[3..contents.size - 2].utf8_lossy() } else { none }
+    if name.ends_with(".jpg") { contents[6..contents.size - 2].utf8_lossy() } else { none }
   })
 }
 

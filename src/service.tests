@@ -38,7 +38,7 @@ test "no status but 404 and 410 means that an image is gone" {
 
 test "an image that's gone or broken is unusable" {
   expect fetch([web.reply(each(404, 410))]) is none
-  expect fetch([web.reply(200, "", [("content-type", "image/jpeg")])]) is none
+  expect fetch([image([0, 0, 0, 0])]) is none
 }
 
 test "an image on another host isn't fetched" {

@@ -58,7 +58,7 @@ class Museums(http.server.BaseHTTPRequestHandler):
         elif service == "chicago":
             body = json.dumps(chicago_results(json.loads(query["params"]))).encode()
         else:
-            body = b"\xff\xd8\xff" + address.path.encode().ljust(20_000) + b"\xff\xd9"
+            body = b"\xff\xd8\xff\xda\0\2" + address.path.encode().ljust(20_000) + b"\xff\xd9"
         self.send_response(200)
         self.send_header("Content-Length", str(len(body)))
         self.end_headers()
