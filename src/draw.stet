@@ -93,7 +93,9 @@ fn Museums.image_of(self, work: Work) -> List<u8>? {
     :chicago => @chicago.images
   }
 
-  calling(work.museum, () => service.fetch_jpeg(images, work.image_address))
+  service.fetch_jpeg(images, work.image_address) catch e {
+    fail MuseumFailure { museum: work.museum, message: "the image of work {work.id}: {e}" }
+  }
 }
 
 table rejection_for(refusal: picks.Refusal) -> Rejection {

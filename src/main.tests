@@ -558,6 +558,14 @@ test "a museum that can't be reached stops the draw, and leaves nothing behind" 
   })
 }
 
+test "an image that stops the draw is named" {
+  with_museums(prints("a", 1, first_id: 77), [], () => {
+    set_peer("cleveland-images", :status(403))
+    run = run_command("class out --seed 1 {early_prints}")
+    expect run.exit_code == 3 and run.stderr.contains("Museum of Art: the image of work 77: ")
+  })
+}
+
 test "a count that's negative or impossibly large stops the draw" {
   with_museums([], prints("b", 3), () => {
     total = each(-1, 1 << 56)

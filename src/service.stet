@@ -107,7 +107,7 @@ pub fn fetch_jpeg(images: web.Client, address: Str) -> List<u8>? {
   // The cut may come before a JPEG's first mark is whole, or before its first byte. The reply's
   // length is no help, since a proxy may give the length of the part that it got.
   may_be_jpeg = jpeg_start.starts_with(body.first_items(jpeg_start.size))
-  if may_be_jpeg and not reaches_its_end(body) { fail error.other("an image was cut short") }
+  if may_be_jpeg and not reaches_its_end(body) { fail error.other("it was cut short") }
 
   if body.starts_with(jpeg_start) { return copy body }
 
