@@ -33,6 +33,18 @@ test "an artist's name is whole, and has nothing that's in parentheses" {
   expect work.artist == "Jean Arp" and work.attribution == "after Jean Arp"
 }
 
+fn attribution_of(creators: [Text]) -> Text {
+  work_in(json.object().int("id", 1).raw_list("creators", creators).finish()).attribution
+}
+
+test "a print is credited to its engraver as well as its designer" {
+  creators: List<Text> = [
+    `{"description": "Raphael (Italian)", "qualifier": "after"}`,
+    `{"description": "Marcantonio Raimondi (Italian)"}`,
+  ]
+  expect attribution_of(creators) == "after Raphael; Marcantonio Raimondi"
+}
+
 test "only CC0 with no copyright notice is clear" {
   status = each(`"Copyrighted"`, `"Other"`, `"CC0?"`, `""`, "null", "true")
   expect work_in(record.replace(`"CC0"`, status)).terms == :unclear
