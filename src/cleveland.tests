@@ -8,7 +8,10 @@ const record = """
    "images": \{"web": \{"url": "https://cdn.example/1926.211_web.jpg"}}}
   """
 
-fn work_in(text: Str) -> Work { configured().read_work(json.parse(text).root()) }
+fn work_in(text: Str) -> Work {
+  mirror = service.client("https://mirror.example/cma")
+  Service { api: copy mirror, images: mirror }.read_work(json.parse(text).root())
+}
 
 test "a record gives a caption, a credit and an image" {
   expect work_in(record) == Work {
@@ -43,6 +46,26 @@ test "a print is credited to its engraver as well as its designer" {
     `{"description": "Marcantonio Raimondi (Italian)"}`,
   ]
   expect attribution_of(creators) == "after Raphael; Marcantonio Raimondi"
+}
+
+type Creator = plain | qualified | nameless
+
+test "a caption has every named creator, in the museum's order" (creators: List<Creator>) {
+  var sent = List<Text>(), expected = List<Text>()
+  for at, creator in creators {
+    qualifier: Text? = if creator == :qualified { "after" } else { none }
+    description: Text? = if creator == :nameless { none } else { "Ada {at} (Dutch)" }
+    sent.push(
+      json.object().opt_text("qualifier", qualifier).opt_text("description", description).finish()
+    )
+    match creator {
+      :plain => expected.push("Ada {at}")
+      :qualified => expected.push("after Ada {at}")
+      :nameless => {}
+    }
+  }
+
+  expect attribution_of(sent) == expected.join("; ")
 }
 
 test "only CC0 with no copyright notice is clear" {
@@ -81,10 +104,8 @@ test "an image on the museum's own host is fetched" {
 
 test "an image has the same path on a mirror, however it's spelled" {
   (name, sent) = each(("a/b", "a/b"), ("a b", "a%20b"), ("a%20b", "a%20b"), ("é", "%C3%A9"))
-  museum = Service { ..configured(), images: service.client("https://mirror.example/cma") }
   text = record.replace("cdn.example/1926.211_web", "openaccess-cdn.clevelandart.org/{name}")
-  work = museum.read_work(json.parse(text).root())
-  expect work.image_address == "https://mirror.example/cma/{sent}.jpg"
+  expect work_in(text).image_address == "https://mirror.example/cma/{sent}.jpg"
 }
 
 test "a page that doesn't match the count is a failure" {
