@@ -67,17 +67,16 @@ fn Service.read_work(self, record: json.Node) -> Work {
   is_free = record.at("share_license_status").as_text() == "CC0"
     and not service.has_notice(record.at("copyright"))
 
-  // A creator is described as in "Albrecht Dürer (German, 1471–1528)".
-  creator = record.at("creators").item(0)
-  name = works.without_asides(text_of(creator.at("description")).cut_last('(').0)
+  creators = record.at("creators")
+  makers = creators.as_list()?.map(creator => attribution_to(creator)) else []
   image = text_of(record.at("images").at("web").at("url"))
   Work {
     museum: :cleveland,
     id: record.at("id").int(),
     terms: if is_free { :public_domain } else { :unclear },
     title: text_of(record.at("title")),
-    artist: name.trim(),
-    attribution: "{text_of(creator.at("qualifier"))} {name}".trim(),
+    artist: name_of(creators.item(0)),
+    attribution: makers.filter(maker => not maker.is_empty()).join("; "),
     year_begun: record.at("creation_date_earliest").as_int(),
     date: text_of(record.at("creation_date")),
     technique: text_of(record.at("technique")),
@@ -85,6 +84,15 @@ fn Service.read_work(self, record: json.Node) -> Work {
     page_address: text_of(record.at("url")),
     image_address: @mirrored(image) else image,
   }
+}
+
+// A creator is described as in "Albrecht Dürer (German, 1471–1528)".
+fn name_of(creator: json.Node) -> Text {
+  works.without_asides(text_of(creator.at("description")).cut_last('(').0)
+}
+
+fn attribution_to(creator: json.Node) -> Text {
+  "{text_of(creator.at("qualifier"))} {name_of(creator)}".trim()
 }
 
 // Records name the museum's own image host, even when a mirror stands in for it.
