@@ -11,6 +11,10 @@ test "any name gives a plain folder of its own" {
   expect folders("x".repeat(500)).size == 100
 }
 
+test "a line that only looks blank isn't a student" {
+  expect folders("Ann\n{each("\u{200b}", "\u{feff}")}\nBo") == "01-ann 02-bo"
+}
+
 test "a roster needs a name, and can't repeat one" {
   expect parse(each("", " \n\n")) fails Problem.empty
   expect parse("Ann\n\nBo\nANN") fails Problem.repeated(4)
