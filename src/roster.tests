@@ -15,6 +15,21 @@ test "a line that only looks blank isn't a student" {
   expect folders("Ann\n{each("\u{200b}", "\u{feff}")}\nBo") == "01-ann 02-bo"
 }
 
+table Unseen  | text: Str {
+  space       | " "
+  tab         | "\t"
+  fixed_space | "\u{a0}"
+  zero_width  | "\u{200b}"
+  direction   | "\u{200e}"
+  byte_order  | "\u{feff}"
+}
+
+test "what can't be seen at the ends of its lines never changes a roster" (unseen: List<Unseen>) {
+  pad = unseen.map(it => it.text).join("")
+  expect parse("{pad}Ann{pad}\n{pad}\n{pad}Bo") == parse("Ann\nBo")
+  expect parse("Ann\n{pad}Ann{pad}") fails Problem.repeated(2)
+}
+
 test "a roster needs a name, and can't repeat one" {
   expect parse(each("", " \n\n")) fails Problem.empty
   expect parse("Ann\n\nBo\nANN") fails Problem.repeated(4)
