@@ -19,11 +19,8 @@ pub fn parse(text: Str) -> List<Student> {
   claim if succeeds { not result.is_empty() }
 
   var students = List<Student>(), seen = Set<Text>()
-  for index, line in text.trim_prefix("\u{feff}")
-      .replace("\r\n", "\n")
-      .replace("\r", "\n")
-      .lines() {
-    name = unicode.trim(line)
+  for index, line in text.replace("\r\n", "\n").replace("\r", "\n").lines() {
+    name = unicode.trim_where(line, char => char.is_space() or unicode.is_default_ignorable(char))
     if name.is_empty() { continue }
     if not seen.add(unicode.name_key(name)) { fail Problem.repeated(index + 1) }
     students.push(Student { name, folder: folder_name(students.size + 1, name) })
