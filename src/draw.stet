@@ -112,6 +112,17 @@ fn Museums.consider<E>(
   index: Size,
   keep_image: fn(Str, [u8]) fails E,
 ) -> Rejection? {
+  // A work is only rejected for a true reason, so a good one is never passed over.
+  claim if succeeds and result is some(rejection) {
+    match rejection {
+      :unclear_terms => work.terms != :public_domain
+      :other_period => not was_begun_in(work, category)
+      :no_image => service.fetch_jpeg(_, work.image_address) returned none
+      :duplicate => picks.Picks.refusal(_, work) returned some(:duplicate)
+        or picks.Picks.offer(_, work, _, _) returned some(:duplicate)
+    }
+  }
+
   if accepted.refusal(work) is some(refusal) { return rejection_for(refusal) }
   if not category.period.has(work) { return :other_period }
 

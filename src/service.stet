@@ -96,6 +96,17 @@ pub fn fetch_jpeg(images: web.Client, address: Str) -> List<u8>? {
     image.starts_with([0xff, 0xd8, 0xff]) and reaches_its_end(image)
   }
 
+  // An image is what the host sent.
+  claim if succeeds and result is some(image) {
+    any web.Client.request(_, _, _) returned response { image == response.body }
+  }
+
+  // An image that's on the host is never given up without asking for it.
+  claim if web.escape_reference(address) is some(escaped)
+      and images.site.path_to(escaped) is not none {
+    web.Client.request called
+  }
+
   path = try images.site.path_to(try web.escape_reference(address))
   response = images.request(path, web.Request { max_redirects: 3 }) catch e {
     if e.source is :peer and (e.code == "404" or e.code == "410") { return none }
