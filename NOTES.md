@@ -3,11 +3,14 @@
 ## Open questions
 - The spec names no museums. These are the Cleveland Museum of Art and the Art Institute of Chicago, which need no key, state each work's reuse terms, and can be searched by date and type. Are they the right two?
 - Do the live services match the clients? Both were written from memory of the published APIs, with no network. A first real run should confirm that:
-  - Cleveland returns a search in the same order each time. No order is asked for, and rule 3 depends on it.
+  - Cleveland returns a search in the same order each time. No order is asked for, and rule 3 depends on it. A changing order isn't noticed: some works come up twice and others never, so a category can be reported short when it isn't. Should a record that comes up twice stop the draw?
   - Cleveland's date filter goes by the year in which a work was begun. If it needs both dates inside the period, works that straddle a boundary are never drawn.
   - Both send a work's copyright notice in the field that's asked for. A record without that field is taken to have no notice, so a wrong name would hide them all. If both always send it, as null when there's none, its absence should make the terms unclear.
   - Chicago's type ids are those in src/chicago.stet, and it serves a search's first 1,000 results.
-- Should a draw give up on a category in which nearly everything is rejected? It doesn't, so that a reported shortage is real. If a museum's images all went missing, it would read that museum's whole category.
+- Should a draw give up on a category in which nearly everything is rejected? It doesn't, so that a reported shortage is real. If a museum's images all went missing or moved to another host, it could read that museum's whole category, and fill it from the other with exit code 0.
+- How alike must two records be to count as one work? Two impressions of a print can go to two students if the museums word its title or artist differently, as in "Francisco de Goya" and "Francisco José de Goya y Lucientes", or if it's anonymous or untitled. A looser match would catch more of those, and turn away more works that are different.
+- Should one bad image stop a draw? A file that's always empty, cut short, refused with a 403 or over 16 MB stops every seed that draws it, and in a short category that's every seed. To replace the work would let a passing fault change the sets.
+- May a host's word that an image is gone or broken be trusted? It is, so an outage that looks like that changes the sets, despite rule 3: a redirect that ends in a 404, or a page that's labeled as an image. The alternative is to stop the draw there too.
 - Should each museum supply half? It doesn't: each listed work has the same chance, so the larger collection supplies more.
 
 ## Rules that must always hold
@@ -21,13 +24,16 @@
 
 ## Other rules
 - Reuse terms are clear only if Cleveland says CC0 or Chicago says public domain, and the record has no copyright notice. A blank one counts as none.
-- Two works are duplicates if they have the same record, the same image file, or the same artist and title, ignoring case, accents and punctuation. That holds across museums and categories, so a class gets only one Rembrandt "Self-Portrait". Untitled and anonymous works are compared by record and image alone.
+- Two works are duplicates if they have the same record, the same image file, or the same artist and title, ignoring case, accents, spacing, punctuation and any part of the artist's name that's in parentheses. That holds across museums and categories, so a class gets only one Rembrandt "Self-Portrait". Untitled and anonymous works are compared by record and image alone.
+- An artist is anonymous if one of the name's first two words is "anonymous", "unknown" or "unidentified".
+- A caption names all of a work's makers, but only the first is compared.
 - Duplicates are only looked for within one draw. Another seed may repeat a work.
 - An image is unusable if it has no valid address on the museum's image host, gets a 404 or 410, or is an image but not a JPEG. Any other trouble stops the draw, after five tries if it looks temporary.
-- An image that's sent with no length stops the draw if it may be a JPEG that was cut off.
+- An image that's empty, or is only the start of a JPEG, stops the draw.
+- A mirror of Cleveland's images has the same paths as the museum's own host.
 - A page that disagrees with its museum's count stops the draw.
 - A work with no year is in no period.
 - A short category isn't made up from another. The seed chooses who is dealt to first, and the deal goes on round the roster from one category to the next.
 - To repeat a draw, keep the roster in the same order and use the same options. The order of the options doesn't matter.
-- A roster is UTF-8. Blank lines are skipped, and an empty roster or a repeated name, in any case, is refused.
+- A roster is UTF-8. Lines that look blank are skipped, and an empty roster or a repeated name, in any case, is refused.
 - A run that's killed leaves OUT/.unfinished-draw, which the next run removes.

@@ -31,20 +31,21 @@ Chicago allows 60 calls a minute, so expect a class of 30 to take some minutes. 
 | 0 | The sets are saved, and every category is filled |
 | 1 | The sets are saved, but a category ran short |
 | 2 | There's a mistake in the options, the roster or a setting |
-| 3 | A museum failed, and nothing was saved. Run it again with the same seed |
+| 3 | A museum failed, and nothing was saved. Run it again with the same seed, or with another if one work's image keeps failing |
 | 4 | The sets couldn't be saved, this seed's draw is already there, or another run is using the folder |
+| 101, 141 | Its output couldn't be printed. The sets may have been saved, and report.txt then has the summary |
 
 ## What's proved
 Each line ends with where its proof stops. They say what holds if a draw finishes. That a sound request does finish is only tested.
 
-- **No repeats.** In a draw, no two works have the same museum record, the same image hash, or the same artist and title, whether they go to two students or to one. Hashing the images, and how artists and titles are compared, are only tested.
+- **No repeats.** In a draw, no two works have the same museum record, the same image hash, or the same artist and title, whether they go to two students or to one. Hashing the images, and how artists and titles are read and compared, are only tested. Two impressions of one print can still both be dealt, if they're anonymous or are catalogued in different words.
 - **Reuse terms.** Every work in a draw was read as public domain. A record is read so just when it says CC0 or public domain, and its copyright notice is absent or blank. Asking the museums for those fields is only tested.
-- **No false duplicates.** The list of picks turns a work away only if its terms are unclear or it repeats an earlier pick. The counts of rejections in the report are only tested.
+- **No false rejections.** A drawn work is turned away only if its terms are unclear, it's outside the period, it repeats an earlier pick, or fetching its image gave none. An image on the museum's host is asked for first. Reading the image's address, telling which replies are other kinds of image, and the counts in the report are only tested.
 - **Even shares.** Students' shares of each category differ by at most one, and so do the sizes of their sets. Who is dealt to first is only tested.
 - **Categories.** Each work was begun in its category's period, and no two categories of one medium share a year. If both periods and media are given, the categories are just those. Reading a work's year, searching for the right medium and years, and the default categories are only tested.
 - **Shortages.** A category's count is the number of works that the students really have. It's among the unfilled just when the class has too few, and so whenever any student has. Printing that, and the exit code, are only tested.
 - **Using up a category.** The shuffle gives no position twice, and a category ends short only after as many draws as the two museums listed works. Reading their counts, and finding the work at a position, are only tested.
-- **Failed calls.** A call for a count, a page or an image that fails for good stops the draw, unless it's an image's 404 or 410. An image that begins as a JPEG, or is cut off before it could, is never taken for an unusable one. Noticing a later cut, or a reply that's malformed, is only tested.
+- **Failed calls.** A call for a count, a page or an image that fails for good stops the draw, unless it's an image's 404 or 410. An image that begins as a JPEG, or is cut off before it could, is never taken for an unusable one. Noticing a reply that's malformed is only tested.
 - **Publishing.** A draw's folder gets its real name only after it's synced, and not if a page or an image couldn't be put in it. What that leaves after a crash is only tested.
 
 ## What's only tested
@@ -57,4 +58,4 @@ Each line ends with where its proof stops. They say what holds if a draw finishe
 The stand-ins send only the fields that are asked for. But their field names and type ids come from the same memory as the program's, so the tests catch a change to those, and not a mistake in both.
 
 ## What's checked as it runs
-Each page of results is checked, as it arrives, against the count that the museum gave.
+Each page of results is checked, as it arrives, against the count that the museum gave. Each image is checked to reach a JPEG's end mark, but isn't decoded.
