@@ -33,8 +33,11 @@ pub shared data FakeMuseums {
   obeys_filters: Bool = false,
   includes_bounds: Bool = true,  // Cleveland doesn't say whether its date filter does
   grows: Text = "",              // the museum, if any, that gets one more work after each search
+  // Replies that are sent in place of images, by the number of calls for images that came before.
+  mishaps: Map<Int, FakeResponse> = Map(),
   records_sent: Int = 0,
   pages_sent: List<List<Item>> = [],  // leaves out the one record that comes with a count
+  images_asked: List<Text> = [],
   images_sent: List<Text> = [],
 }
 
@@ -72,6 +75,8 @@ const chicago_width = 600
 
 // An image called "moved" is redirected to "hare", at Cleveland's form of address.
 fn FakeMuseums.send_image(edit self, image: Str) -> FakeResponse {
+  @images_asked.push(image)
+  if @mishaps.get(@images_asked.size - 1) is some(reply) { return reply }
   if image == "gone" { return FakeResponse { status: 404 } }
   if image == "moved" {
     return FakeResponse { status: 301, headers: [("location", "/hare")] }

@@ -2,8 +2,8 @@
 import random
 import tasks
 import server/scenarios {
-  Behavior, Peers, checkpoint, main_host, max_per_minute, peer_address, run_command, set_peer,
-  set_peer_behavior, write_file,
+  Behavior, FakeResponse, Peers, checkpoint, main_host, max_per_minute, peer_address, run_command,
+  set_peer, set_peer_behavior, write_file,
 }
 import ./fake_museums { FakeMuseums, Item, prints }
 import ./plain_draw { Card, Request, Shelf }
@@ -19,7 +19,7 @@ fn with_museums(take in_cleveland: List<Item>, take in_chicago: List<Item>, scen
     main,
     autostart: false,
     settings: variables.map(variable => variable[..]),
-    files: [("class", "Ann\nBo\nCy\n")],
+    files: [("class", "Ann\nBo\nCy\n"), ("pair", "Ann\nBo\n")],
     scene,
   )
 }
@@ -637,4 +637,27 @@ test "a mistake in the options or the roster is refused before any call" {
     expect run.exit_code == 2 and run.stderr.contains(message)
     expect since.outgoing_calls("GET").is_empty()
   })
+}
+
+// ## Outages
+
+const pair_draw = "pair out --seed 1 {early_prints}"
+const cleveland_title = "The Cleveland Museum of Art"
+
+fn check_stopped(run: scenarios.CommandResult, museum: Str) {
+  expect run.exit_code == 3 and run.stdout == "" and files_in("out").is_empty()
+  expect run.stderr.contains("fairdraw: {museum}: ")
+}
+
+fn redirect(location: Str, status: Int = 302) -> FakeResponse {
+  FakeResponse { status, headers: [("location", location)] }
+}
+
+fn labeled(label: Str, body: [u8]) -> FakeResponse {
+  FakeResponse { headers: [("content-type", label)], binary_body: copy body }
+}
+
+test "a redirect to a 404, or a page that's labeled as a JPEG, stops the draw" {
+  Peers.mishaps[0] = each(redirect("/gone"), labeled("image/jpeg", "<html>Back soon</html>"))
+  with_museums(prints("a", 10), [], () => check_stopped(run_command(pair_draw), cleveland_title))
 }
