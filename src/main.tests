@@ -661,3 +661,52 @@ test "a redirect to a 404, or a page that's labeled as a JPEG, stops the draw" {
   Peers.mishaps[0] = each(redirect("/gone"), labeled("image/jpeg", "<html>Back soon</html>"))
   with_museums(prints("a", 10), [], () => check_stopped(run_command(pair_draw), cleveland_title))
 }
+
+table Label | text: Str {
+  jpeg      | "image/jpeg"
+  png       | "image/png"
+  html      | "text/html"
+  unknown   | "application/octet-stream"
+}
+
+// During an outage, an image's address leads through any redirects to an ending that isn't an
+// image.
+data Outage { hops: Hops, ending: Ending }
+type Hops = List<Hop> where it.size <= 4
+type Hop = onward | to_itself
+type Ending = missing | withdrawn | status(Status) | page(Label, Text) | part(Label, Few)
+type Status = Int where 200 <= it <= 599
+
+fn Outage.replies(self, image: Str) -> List<FakeResponse> {
+  last = match @ending {
+    :missing => FakeResponse { status: 404 }
+    :withdrawn => FakeResponse { status: 410 }
+    :status(status) => FakeResponse { status }
+    :page(label, text) => labeled(label.text, "<{text}")
+    :part(label, size) => labeled(label.text, fake_museums.jpeg_of(image)[..size])
+  }
+
+  // With no redirect, these would be the museum's own word that the image is gone.
+  hops: List<Hop> = if @hops.is_empty() and last.status is 404 | 410 { [:onward] } else { @hops }
+  hops.map(hop => redirect(if hop is :onward { "/closed" } else { "/{image}" })) + [last]
+}
+
+test "any outage at any image stops the draw or leaves its files as they'd have been" (
+  outage: Outage,
+  earlier: Few,
+) {
+  with_museums(prints("a", 10), [], () => {
+    expect run_command("pair calm --seed 1 {early_prints} --each 3").exit_code == 0
+    for at, reply in outage.replies(Peers.images_asked[earlier]) {
+      Peers.mishaps[earlier + at] = reply
+    }
+
+    Peers.images_asked = []
+    run = run_command("{pair_draw} --each 3")
+    if run.exit_code == 0 {
+      expect files_in("out") == files_in("calm")
+    } else {
+      check_stopped(run, cleveland_title)
+    }
+  })
+}
