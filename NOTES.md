@@ -10,7 +10,6 @@
 - Should a draw give up on a category in which nearly everything is rejected? It doesn't, so that a reported shortage is real. If a museum's images all went missing or moved to another host, it could read that museum's whole category, and fill it from the other with exit code 0.
 - How alike must two records be to count as one work? Two impressions of a print can go to two students if the museums word its title or artist differently, as in "Francisco de Goya" and "Francisco José de Goya y Lucientes", or if it's anonymous or untitled. A looser match would catch more of those, and turn away more works that are different.
 - Should one bad image stop a draw? A file that's always empty, cut short, refused with a 403 or over 16 MB stops every seed that draws it, and in a short category that's every seed. To replace the work would let a passing fault change the sets.
-- May a host's word that an image is gone or broken be trusted? It is, so an outage that looks like that changes the sets, despite rule 3: a redirect that ends in a 404, or a page that's labeled as an image. The alternative is to stop the draw there too.
 - Should each museum supply half? It doesn't: each listed work has the same chance, so the larger collection supplies more.
 
 ## Rules that must always hold
@@ -28,8 +27,9 @@
 - An artist is anonymous if one of the name's first two words is "anonymous", "unknown" or "unidentified".
 - A caption names all of a work's makers, but only the first is compared.
 - Duplicates are only looked for within one draw. Another seed may repeat a work.
-- An image is unusable if it has no valid address on the museum's image host, gets a 404 or 410, or is an image but not a JPEG. Any other trouble stops the draw, after five tries if it looks temporary.
-- An image that's empty, or is only the start of a JPEG, stops the draw.
+- An image is unusable if it has no valid address on the museum's image host, if that address itself gives a 404 or 410, or if its bytes begin as a PNG, GIF, WebP or TIFF does, whatever its label.
+- Any other reply that isn't a whole JPEG stops the draw, after five tries if the trouble looks temporary. So does a 404 or 410 after a redirect, even one that leads back to the image's own address.
+- Up to three redirects are followed, if they stay on the image host and below its path, which for Chicago is /iiif/2.
 - A mirror of Cleveland's images has the same paths as the museum's own host.
 - A page that disagrees with its museum's count stops the draw.
 - A work with no year is in no period.

@@ -45,7 +45,7 @@ Each line ends with where its proof stops. They say what holds if a draw finishe
 - **Categories.** Each work was begun in its category's period, and no two categories of one medium share a year. If both periods and media are given, the categories are just those. Reading a work's year, searching for the right medium and years, and the default categories are only tested.
 - **Shortages.** A category's count is the number of works that the students really have. It's among the unfilled just when the class has too few, and so whenever any student has. Printing that, and the exit code, are only tested.
 - **Using up a category.** The shuffle gives no position twice, and a category ends short only after as many draws as the two museums listed works. Reading their counts, and finding the work at a position, are only tested.
-- **Failed calls.** A call for a count, a page or an image that fails for good stops the draw, unless it's an image's 404 or 410. An image that begins as a JPEG, or is cut off before it could, is never taken for an unusable one. Noticing a reply that's malformed is only tested.
+- **Failed calls.** A call for a count, a page or an image that fails for good stops the draw. An image that's asked for is given up only if the first call, which follows no redirect, gets a 404 or 410, or if the reply is another kind of image. One that begins as a JPEG, or is cut off before it could, is never given up. Knowing the other kinds by their first bytes, and noticing a reply that's malformed, are only tested.
 - **Publishing.** A draw's folder gets its real name only after it's synced, and not if a page or an image couldn't be put in it. What that leaves after a crash is only tested.
 
 ## What's only tested

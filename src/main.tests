@@ -649,8 +649,8 @@ fn check_stopped(run: scenarios.CommandResult, museum: Str) {
   expect run.stderr.contains("fairdraw: {museum}: ")
 }
 
-fn redirect(location: Str, status: Int = 302) -> FakeResponse {
-  FakeResponse { status, headers: [("location", location)] }
+fn redirect(location: Str) -> FakeResponse {
+  FakeResponse { status: 302, headers: [("location", location)] }
 }
 
 fn labeled(label: Str, body: [u8]) -> FakeResponse {
@@ -660,6 +660,24 @@ fn labeled(label: Str, body: [u8]) -> FakeResponse {
 test "a redirect to a 404, or a page that's labeled as a JPEG, stops the draw" {
   Peers.mishaps[0] = each(redirect("/gone"), labeled("image/jpeg", "<html>Back soon</html>"))
   with_museums(prints("a", 10), [], () => check_stopped(run_command(pair_draw), cleveland_title))
+}
+
+test "a work whose image is a PNG is replaced" {
+  Peers.mishaps[0] = labeled("image/png", concat([[0x89], "PNG\r\n\u{1a}\n\0\0\0\rIHDR"]))
+  with_museums(prints("a", 10), [], () => {
+    run = run_command(pair_draw)
+    expect run.exit_code == 0 and run.stdout.contains("(rejected: 1 with no usable image)")
+  })
+}
+
+test "up to three redirects lead to an image, and a fourth stops the draw" {
+  hops = each(1, 2, 3, 4)
+  for hop in 0..hops { Peers.mishaps[hop] = redirect("/hop{hop + 1}") }
+  with_museums(prints("a", 10), [], () => {
+    run = run_command(pair_draw)
+    if hops == 4 { return check_stopped(run, cleveland_title) }
+    expect run.exit_code == 0 and images_of("out/draw-1", "02-bo") == ["hop{hops}"]
+  })
 }
 
 table Label | text: Str {

@@ -2,6 +2,7 @@
 import error
 import json
 import rate_limit
+import url
 import web
 import ./works { Work }
 
@@ -11,9 +12,9 @@ pub const page_size = 20
 // A run of search results. The first is at position `start`.
 pub data Page { start: Size, works: List<Work> }
 
-pub fn client(url: Url, max_rate: rate_limit.WindowLimit? = none) -> web.Client {
+pub fn client(address: Url, max_rate: rate_limit.WindowLimit? = none) -> web.Client {
   web.Client {
-    site: web.site(url),
+    site: web.site(address),
     timeout: 30s,
     headers: [("user-agent", "fairdraw")],
     retry: web.Retry {
@@ -73,21 +74,60 @@ fn reaches_its_end(jpeg: [u8]) -> Bool {
   false
 }
 
+// These begin a PNG, a GIF and a TIFF. A TIFF has either byte order, and 32-bit or 64-bit offsets.
+const other_starts: List<List<u8>> = [
+  concat([[0x89], "PNG\r\n\u{1a}\n"]),
+  "GIF87a",
+  "GIF89a",
+  "II*\0",
+  "MM\0*",
+  "II+\0",
+  "MM\0+",
+]
+
+// Only the bytes count, since the notice of an outage may be labeled as an image.
+fn is_other_image(body: [u8]) -> Bool {
+  is_webp = body.starts_with("RIFF") and body.slice(8, 12) == "WEBP".bytes
+  is_webp or other_starts.any(start => body.starts_with(start))
+}
+
+const max_redirects = 3
+
+// Returns the path that the reply from `address` redirects to, if that's on the site.
+fn redirect_in(reply: web.SendResult, address: Str, site: web.Site) -> Url? {
+  :response(response) = reply else return none
+  if response.status is not 301 | 302 | 303 | 307 | 308 { return none }
+  location = try web.escape_reference(try response.header("location"))
+  site.path_to(try url.resolve_as_written(address, location))
+}
+
+fn body_of(reply: web.SendResult) -> [u8] {
+  if reply is :response(response) and response.ok() { return response.full_body() }
+  fail error.other("{reply}")
+}
+
 // Returns none only if the museum has no usable image. Any other trouble might pass, so it's a
 // failure: to skip the work would give the same seed different sets on another day.
 pub fn fetch_jpeg(images: web.Client, address: Str) -> List<u8>? {
-  claim if succeeds {
-    every web.Client.request(_, _, _) failed e {
-      e.source is :peer and (e.code == "404" or e.code == "410")
+  // An image is given up only if its own address says that it's gone, or it's of another kind.
+  claim if succeeds and result is none and web.Client.send called {
+    any web.Client.send(_, _, call) returned reply {
+      if reply.status() is some(404 | 410) {
+        call.max_redirects == 0 and web.Client.send.calls.size == 1
+      } else {
+        reply is :response(response) and response.ok() and is_other_image(response.body)
+      }
     }
   }
 
   // A reply that may be the start of a JPEG is never taken for a broken image.
   claim if succeeds and result is none {
-    every web.Client.request(_, _, _) returned response {
-      not response.truncated
-        and not response.body.starts_with([0xff, 0xd8, 0xff])
-        and not [0xff, 0xd8, 0xff].starts_with(response.body)
+    every web.Client.send(_, _, _) returned reply {
+      if reply is :response(response) and response.ok() {
+        not response.truncated
+          and not response.body.starts_with([0xff, 0xd8, 0xff])
+          and not [0xff, 0xd8, 0xff].starts_with(response.body)
+      }
     }
   }
 
@@ -98,34 +138,35 @@ pub fn fetch_jpeg(images: web.Client, address: Str) -> List<u8>? {
 
   // An image is what the host sent.
   claim if succeeds and result is some(image) {
-    any web.Client.request(_, _, _) returned response { image == response.body }
+    any web.Client.send(_, _, _) returned :response(response) {
+      response.ok() and image == response.body
+    }
   }
 
   // An image that's on the host is never given up without asking for it.
   claim if web.escape_reference(address) is some(escaped)
       and images.site.path_to(escaped) is not none {
-    web.Client.request called
+    web.Client.send called
   }
 
-  path = try images.site.path_to(try web.escape_reference(address))
-  response = images.request(path, web.Request { max_redirects: 3 }) catch e {
-    if e.source is :peer and (e.code == "404" or e.code == "410") { return none }
-    fail e
+  // The first call follows no redirect, so that its answer is known to be the address's own.
+  own_address = try web.escape_reference(address)
+  var answer = images.send(try images.site.path_to(own_address), web.Request {})
+  if answer.status() is some(404 | 410) { return none }
+  if redirect_in(answer, own_address, images.site) is some(path) {
+    answer = images.send(path, web.Request { max_redirects: max_redirects - 1 })
   }
 
-  body = response.full_body()
+  body = body_of(answer)
+  if is_other_image(body) { return none }
 
-  // The cut may come before a JPEG's first mark is whole, or before its first byte. The reply's
+  // A cut may come before a JPEG's first mark is whole, or before its first byte. The reply's
   // length is no help, since a proxy may give the length of the part that it got.
   may_be_jpeg = jpeg_start.starts_with(body.first_items(jpeg_start.size))
-  if may_be_jpeg and not reaches_its_end(body) { fail error.other("it was cut short") }
-
-  if body.starts_with(jpeg_start) { return copy body }
-
-  // A page in place of an image is likely to be a notice of an outage.
-  if not (response.header("content-type") else "").lower_ascii().starts_with("image/") {
-    fail error.other("it sent something other than an image")
+  if not may_be_jpeg { fail error.other("it sent something other than an image") }
+  if not body.starts_with(jpeg_start) or not reaches_its_end(body) {
+    fail error.other("it was cut short")
   }
 
-  none
+  copy body
 }

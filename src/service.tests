@@ -36,9 +36,61 @@ test "no status but 404 and 410 means that an image is gone" {
   }
 }
 
-test "an image that's gone or broken is unusable" {
-  expect fetch([web.reply(each(404, 410))]) is none
-  expect fetch([image([0, 0, 0, 0])]) is none
+test "an image that's gone is unusable" { expect fetch([web.reply(each(404, 410))]) is none }
+
+fn redirect(location: Str, status: u16 = 302) -> web.SendResult {
+  web.reply(status, "", [("location", location)])
+}
+
+test "a 404 or 410 after a redirect is a failure, even back at the image's own address" {
+  moved = redirect(each("/b.jpg", "/a.jpg"), each(301, 302, 303, 307, 308))
+  expect fetch([moved, web.reply(each(404, 410))]) fails error.Error { .. }
+}
+
+test "a redirect within the host is followed, however it's written" {
+  location = each("b c.jpg", "/art/b%20c.jpg", "../art/b c.jpg#top", "//img.example/art/b c.jpg")
+  var http = web.FakeHttp {
+    replies: [redirect(location, each(301, 302, 303, 307, 308)), image(jpeg)],
+  }
+
+  with Http = edit http {
+    expect fetch_jpeg(client("https://img.example/art"), "https://img.example/art/a.jpg") == jpeg
+  }
+
+  expect http.sent[1].url == "https://img.example/art/b%20c.jpg"
+}
+
+fn labeled(label: Str, body: [u8]) -> web.SendResult {
+  :response(response) = web.reply(200, "", [("content-type", label)]) else panic("no response")
+  :response(web.Response { ..response, body: copy body })
+}
+
+const other_kinds: List<List<u8>> = [
+  [0x89, 0x50, 0x4e, 0x47, 0x0d, 0x0a, 0x1a, 0x0a],
+  [0x47, 0x49, 0x46, 0x38, 0x37, 0x61],
+  [0x47, 0x49, 0x46, 0x38, 0x39, 0x61],
+  [0x52, 0x49, 0x46, 0x46, 0xff, 1, 0, 0, 0x57, 0x45, 0x42, 0x50],
+  [0x49, 0x49, 42, 0],
+  [0x4d, 0x4d, 0, 42],
+  [0x49, 0x49, 43, 0],
+  [0x4d, 0x4d, 0, 43],
+]
+
+test "a PNG, GIF, WebP or TIFF is unusable whatever its label, once all of its start has come" {
+  start = each(other_kinds)
+  label = each("image/jpeg", "image/png", "text/html")
+  expect fetch([labeled(label, concat([start, each("", "more")]))]) is none
+  for size in 0..start.size {
+    expect fetch([labeled(label, start[..size])]) fails error.Error { .. }
+    expect fetch([labeled(label, concat([start[..size], " is back soon"]))]) fails error.Error {
+      ..,
+    }
+  }
+}
+
+test "anything else that's labeled as an image is a failure" {
+  body = each("\0\0\0\0", "<svg/>", "BM", "RIFF1234WAVE", "GIFT SHOP", " GIF89a")
+  expect fetch([labeled(each("image/jpeg", "image/png"), body)]) fails error.Error { .. }
 }
 
 test "an image on another host isn't fetched" {
