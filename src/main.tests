@@ -728,3 +728,20 @@ test "any outage at any image stops the draw or leaves its files as they'd have 
     }
   })
 }
+
+// ## A changing order
+
+test "a record that's on two pages stops the draw, and a steady order fills it" {
+  is_steady = each(false, true)
+  var items = prints("a", 60)
+  if not is_steady { items[25] = items[5] }
+  with_museums(items, [], () => {
+    run = run_command("{pair_draw} --each 30")
+    if is_steady {
+      expect run.exit_code == 0 and run.stdout.contains(": 60 of 60, ")
+    } else {
+      check_stopped(run, cleveland_title)
+      expect run.stderr.contains("its order changed")
+    }
+  })
+}
