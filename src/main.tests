@@ -643,6 +643,7 @@ test "a mistake in the options or the roster is refused before any call" {
 
 const pair_draw = "pair out --seed 1 {early_prints}"
 const cleveland_title = "The Cleveland Museum of Art"
+const chicago_title = "The Art Institute of Chicago"
 
 fn check_stopped(run: scenarios.CommandResult, museum: Str) {
   expect run.exit_code == 3 and run.stdout == "" and files_in("out").is_empty()
@@ -743,5 +744,41 @@ test "a record that's on two pages stops the draw, and a steady order fills it" 
       check_stopped(run, cleveland_title)
       expect run.stderr.contains("its order changed")
     }
+  })
+}
+
+type Position = Int where 0 <= it < 70
+
+test "a draw stops just when the pages that it needs have one record at two positions" (
+  from: Position,
+  to: Position,
+  is_in_chicago: Bool,
+  seed: u64,
+) {
+  steady = prints("a", 71)  // The last stays put, since Chicago's count gives it as the highest id.
+  with_museums([], [], () => {
+    if is_in_chicago { Peers.chicago = steady } else { Peers.cleveland = steady }
+    expect run_command("pair calm --seed {seed} {early_prints}").exit_code == 0
+    needed = Peers.pages_sent.flat_map(page => copy page)
+
+    // Only its number shows that this is the same record.
+    again = Item { ..steady[to], id: steady[from].id }
+    if is_in_chicago { Peers.chicago[to] = again } else { Peers.cleveland[to] = again }
+    Peers.pages_sent = []
+    run = run_command("pair out --seed {seed} {early_prints}")
+    expect Peers.pages_sent.sum(page => page.size) <= needed.size
+    if from != to and needed.has(steady[from]) and needed.has(steady[to]) {
+      check_stopped(run, if is_in_chicago { chicago_title } else { cleveland_title })
+      expect run.stderr.contains("its order changed")
+    } else {
+      expect run.exit_code == 0
+    }
+  })
+}
+
+test "one record may be in two categories' searches, and one number in both museums'" {
+  items = prints("a", 2) + prints("a", 2).map(item => Item { ..item, kind: "Drawing" })
+  with_museums(items, prints("b", 2), () => {
+    expect run_command("{pair_draw} --medium drawing").exit_code == 0
   })
 }
