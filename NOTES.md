@@ -3,7 +3,7 @@
 ## Open questions
 - The spec names no museums. These are the Cleveland Museum of Art and the Art Institute of Chicago, which need no key, state each work's reuse terms, and can be searched by date and type. Are they the right two?
 - Do the live services match the clients? Both were written from memory of the published APIs, with no network. A first real run should confirm that:
-  - Cleveland returns a search in the same order each time. No order is asked for, and rule 3 depends on it. A changing order isn't noticed: some works come up twice and others never, so a category can be reported short when it isn't. Should a record that comes up twice stop the draw?
+  - Cleveland returns a search in the same order each time. No order is asked for, and rule 3 depends on it.
   - Cleveland's date filter goes by the year in which a work was begun. If it needs both dates inside the period, works that straddle a boundary are never drawn.
   - Both send a work's copyright notice in the field that's asked for. A record without that field is taken to have no notice, so a wrong name would hide them all. If both always send it, as null when there's none, its absence should make the terms unclear.
   - Chicago's type ids are those in src/chicago.stet, and it serves a search's first 1,000 results.
@@ -32,6 +32,7 @@
 - Up to three redirects are followed, if they stay on the image host and below its path, which for Chicago is /iiif/2.
 - A mirror of Cleveland's images has the same paths as the museum's own host.
 - A page that disagrees with its museum's count stops the draw.
+- A record that's twice on one page is a change of order too. The single record that comes with a count isn't on a page, and isn't compared.
 - A work with no year is in no period.
 - A short category isn't made up from another. The seed chooses who is dealt to first, and the deal goes on round the roster from one category to the next.
 - To repeat a draw, keep the roster in the same order and use the same options. The order of the options doesn't matter.

@@ -58,4 +58,6 @@ Each line ends with where its proof stops. They say what holds if a draw finishe
 The stand-ins send only the fields that are asked for. But their field names and type ids come from the same memory as the program's, so the tests catch a change to those, and not a mistake in both.
 
 ## What's checked as it runs
-Each page of results is checked, as it arrives, against the count that the museum gave. Each image is checked to reach a JPEG's end mark, but isn't decoded.
+Each page of results is checked, as it arrives, against the count that the museum gave. If one record turns up at two positions of one museum's search, on the pages that were fetched anyway, the draw stops and says that the museum's order changed. A change of order that repeats no record on those pages goes unnoticed, and can give a seed other sets.
+
+Each image is checked to reach a JPEG's end mark, but isn't decoded.

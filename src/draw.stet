@@ -11,7 +11,7 @@ import ./deal
 import ./picks { Pick, Picks }
 import ./positions { Positions }
 import ./service
-import ./works { Museum, Work }
+import ./works { Museum, RecordId, Work }
 
 pub data Museums { cleveland: cleveland.Service, chicago: chicago.Service }
 
@@ -57,6 +57,22 @@ type Results {
   in_cleveland: cleveland.Search,
   in_chicago: chicago.Search,
   fetched: Map<Int, Work> = Map(),
+  position_of: Map<RecordId, Int> = Map(),
+}
+  // No record is at two positions.
+  claim every position, work in @fetched { @position_of.get(work.record_id()) == position }
+
+// A record that turns up twice has taken the place of another, which could then never be drawn.
+fn Results.add(edit self, position: Int, take work: Work) {
+  if @position_of.has(work.record_id()) {
+    fail MuseumFailure {
+      museum: work.museum,
+      message: "its order changed during the draw, and work {work.id} was listed twice",
+    }
+  }
+
+  @position_of[work.record_id()] = position
+  @fetched[position] = work
 }
 
 fn calling<T: Owned, E: Shown>(museum: Museum, call: fn() -> T fails E) -> T {
@@ -83,7 +99,7 @@ fn Museums.work_at(self, edit results: Results, position: Size) -> Work {
     )
   }
 
-  for at, work in page.works { results.fetched[offset + page.start + at] = work }
+  for at, work in page.works { results.add(offset + page.start + at, work) }
   page.works[position - offset - page.start]
 }
 

@@ -458,10 +458,15 @@ fn check_against_plain(
   request: Request,
   options: Str,
 ) {
-  expected = plain_draw.draw(in_cleveland, in_chicago, request)
   with_museums(in_cleveland, in_chicago, () => {
     write_file("class", request.students.join("\n"))
     run = run_command("class out --seed {request.seed} --each {request.per_student} {options}")
+    expected = plain_draw.draw(in_cleveland, in_chicago, request) catch stop {
+      check_stopped(run, if stop.museum == "chicago" { chicago_title } else { cleveland_title })
+      expect run.stderr.contains(stop.reason)
+      return
+    }
+
     saved = "out/draw-{request.seed}"
     expect run.stdout == "{expected.summary}\nThe sets are in {saved}\n"
     expect run.exit_code == if expected.is_short { 1 } else { 0 }
@@ -510,9 +515,10 @@ test "the folders, the pages and the report are those of a plain draw" (seed: u6
   var in_cleveland = jumble(edit rng, cleveland_size)
   in_chicago = jumble(edit rng, chicago_size)
 
-  // A search may list one record twice.
+  // One record is listed twice, in two searches or now and then in one.
   if in_cleveland.first() is some(item) {
-    in_cleveland.push(Item { ..item, title: "Again", image: "again" })
+    kind = if (item.kind == "Print") == (rng.below(5) == 0) { "Print" } else { "Drawing" }
+    in_cleveland.push(Item { ..item, kind, title: "Again", image: "again" })
   }
 
   roster: List<Text> = ["Di", "Ann", "Cy", "Bo"]

@@ -12,6 +12,7 @@ pub data Request { seed: u64, students: List<Text>, per_student: Int, shelves: L
 pub data Card { museum: Text, item: Item, shelf: Shelf }
 
 pub data Outcome { hands: List<List<Card>>, summary: Text, report: Text, is_short: Bool }
+pub data Stop { museum: Text, reason: Text }
 
 // Cleveland is asked for a year more at each end.
 fn listed(in_cleveland: [Item], in_chicago: [Item], shelf: Shelf) -> List<Card> {
@@ -29,6 +30,19 @@ fn listed(in_cleveland: [Item], in_chicago: [Item], shelf: Shelf) -> List<Card> 
   }
 
   cards
+}
+
+// Returns the positions on the page that has this one. Chicago's pages start elsewhere in a search
+// of more than 1,000, so a search that large mustn't repeat a record.
+fn page_with(cards: [Card], position: Int) -> List<Int> {
+  museum = cards[position].museum
+  first = cards.find_where(card => card.museum == museum) else panic("the card is among them")
+  start = first + (position - first) / 20 * 20
+  List.filled_by(20, at => start + at).filter(at => at < cards.size and cards[at].museum == museum)
+}
+
+fn repeats_a_record(cards: [Card], seen: Set<Int>) -> Bool {
+  Set.of(seen.map(at => "{cards[at].museum} {cards[at].item.id}")).size < seen.size
 }
 
 fn is_copy(a: Card, b: Card) -> Bool {
@@ -68,15 +82,22 @@ pub fn draw(in_cleveland: [Item], in_chicago: [Item], request: Request) -> Outco
   var deck = List<Card>(), shortages = ""
   var summary = "Seed {request.seed}, {seats} student{if seats == 1 { "" } else { "s" }}\n\n"
   for index, shelf in request.shelves {
-    var cards = listed(in_cleveland, in_chicago, shelf)
+    cards = listed(in_cleveland, in_chicago, shelf)
+    var order = List.filled_by(cards.size, at => Int(at)), seen = Set<Int>()
     var rng = random.stream(request.seed, index + 1), picked = 0, rejected = List<Text>()
     for at in 0..cards.size {
       if picked == wanted { break }
-      cards.swap(at, at + rng.below(cards.size - at))
-      if rejection(cards[at], deck) is some(reason) {
+      order.swap(at, at + rng.below(cards.size - at))
+      card = cards[order[at]]
+      seen.extend(page_with(cards, order[at]))
+      if repeats_a_record(cards, seen) {
+        fail Stop { museum: card.museum, reason: "its order changed" }
+      }
+
+      if rejection(card, deck) is some(reason) {
         rejected.push(reason)
       } else {
-        deck.push(cards[at])
+        deck.push(card)
         picked += 1
       }
     }

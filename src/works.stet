@@ -26,6 +26,11 @@ pub data Work {
   image_address: Text = "",
 }
 
+// The two museums may use the same number for different records.
+pub data RecordId { museum: Museum, number: Int }
+
+pub fn Work.record_id(self) -> RecordId { RecordId { museum: @museum, number: @id } }
+
 pub fn Work.shown_title(self) -> Str {
   if @title.is_empty() { "Untitled" } else { @title }
 }
