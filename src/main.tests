@@ -788,3 +788,38 @@ test "one record may be in two categories' searches, and one number in both muse
     expect run_command("{pair_draw} --medium drawing").exit_code == 0
   })
 }
+
+// ## A museum whose works can't be used
+
+const fifty_running = "50 of its works running couldn't be used"
+
+fn lost_prints(count: Size) -> List<Item> {
+  prints("a", count).map(item => Item { ..item, image: "gone" })
+}
+
+test "49 works whose images are gone are only a shortage" {
+  with_museums(lost_prints(49), [], () => {
+    run = run_command(pair_draw)
+    expect run.exit_code == 1
+    expect run.stdout.contains("0 of 2, drawn from 49 listed (rejected: 49 with no usable image)")
+  })
+}
+
+test "a museum whose images are gone stops the draw at the fiftieth" {
+  (lost, good) = each((50, 0), (5000, 0), (5000, 2))
+  with_museums(lost_prints(lost), prints("b", good), () => {
+    run = run_command(pair_draw)
+    check_stopped(run, cleveland_title)
+    expect run.stderr.contains(fifty_running)
+    expect Peers.images_asked.count(image => image == "gone") == 50
+  })
+}
+
+test "works that can't be used are counted from one category to the next, for either reason" {
+  lent = prints("d", 25, first_id: 100).map(it => Item { ..it, kind: "Drawing", notice: "©" })
+  with_museums(lent + lost_prints(25), [], () => {
+    run = run_command("{pair_draw} --medium drawing")
+    check_stopped(run, cleveland_title)
+    expect run.stderr.contains(fifty_running)
+  })
+}
