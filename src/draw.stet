@@ -224,6 +224,10 @@ spec fn is_filled_or_used_up(tally: Tally, plan: Plan, index: Int) -> Bool {
       or (tally.picked < plan.wanted and tally.picked + tally.rejected.size == tally.listed))
 }
 
+spec fn unusable(tally: Tally) -> Int {
+  tally.rejected.count(rejection => rejection is :unclear_terms | :no_image)
+}
+
 // Passes each pick's image to `keep_image`, with its hash. Calls are made one at a time, since
 // which of two duplicates is kept mustn't depend on which reply comes first.
 pub fn Museums.draw<E>(self, plan: Plan, keep_image: fn(Str, [u8]) fails E) -> Draw {
@@ -233,6 +237,13 @@ pub fn Museums.draw<E>(self, plan: Plan, keep_image: fn(Str, [u8]) fails E) -> D
 
   claim if succeeds {
     every index, tally in result.tallies { is_filled_or_used_up(tally, plan, index) }
+  }
+
+  // However large the catalogs are, it wades through no more than 49 unusable works before each
+  // pick, and 49 after each museum's last.
+  claim if succeeds {
+    result.tallies.sum(tally => unusable(tally))
+      <= 49 * (result.tallies.sum(tally => tally.picked) + 2)
   }
 
   // A search, a page or an image that fails stops the draw, since to go on would change it.

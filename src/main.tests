@@ -823,3 +823,28 @@ test "works that can't be used are counted from one category to the next, for ei
     expect run.stderr.contains(fifty_running)
   })
 }
+
+// Returns a jumble in which few works can be used.
+fn wreck(edit rng: random.Rng) -> List<Item> {
+  (size, rarity) = (rng.below(160), 2 + rng.below(30))
+  var items = jumble(edit rng, size)
+  for edit item in items {
+    if rng.below(rarity) == 0 { continue }
+    if rng.below(2) == 0 { item.is_free = false } else { item.image = none }
+  }
+
+  items
+}
+
+test "collections that are mostly unusable stop a draw just when they stop a plain one" (
+  seed: u64,
+  world: Int,
+) {
+  set_time_limit(120s)
+  var rng = random.new(world)
+  in_cleveland = wreck(edit rng)
+  in_chicago = wreck(edit rng)
+  request = Request { seed, students: ["Ann", "Bo"], per_student: 2, shelves: four_shelves }
+  options = "--period 1500..1599 --period 1600..1699 --medium drawing --medium print"
+  check_against_plain(in_cleveland, in_chicago, request, options)
+}

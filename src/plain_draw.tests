@@ -67,6 +67,20 @@ fn rejection(card: Card, deck: [Card]) -> Text? {
   none
 }
 
+// Each work that was drawn, with the reason if it was rejected.
+type History = List<(Card, Text?)>
+
+fn unusable_since_last_pick(history: History, museum: Str) -> Int {
+  var count = 0
+  for _, (card, reason) in reverse history {
+    if card.museum != museum { continue }
+    if reason is none { break }
+    if reason == unclear or reason == no_image { count += 1 }
+  }
+
+  count
+}
+
 fn counted(rejected: [Text]) -> Text {
   var counts = List<Text>()
   for reason in [unclear, no_image, duplicate, outside] {
@@ -79,7 +93,7 @@ fn counted(rejected: [Text]) -> Text {
 pub fn draw(in_cleveland: [Item], in_chicago: [Item], request: Request) -> Outcome {
   seats = request.students.size
   wanted = seats * request.per_student
-  var deck = List<Card>(), shortages = ""
+  var deck = List<Card>(), history: History = [], shortages = ""
   var summary = "Seed {request.seed}, {seats} student{if seats == 1 { "" } else { "s" }}\n\n"
   for index, shelf in request.shelves {
     cards = listed(in_cleveland, in_chicago, shelf)
@@ -92,6 +106,11 @@ pub fn draw(in_cleveland: [Item], in_chicago: [Item], request: Request) -> Outco
       seen.extend(page_with(cards, order[at]))
       if repeats_a_record(cards, seen) {
         fail Stop { museum: card.museum, reason: "its order changed" }
+      }
+
+      history.push((card, rejection(card, deck)))
+      if unusable_since_last_pick(history, card.museum) == 50 {
+        fail Stop { museum: card.museum, reason: "50 of its works running couldn't be used" }
       }
 
       if rejection(card, deck) is some(reason) {
