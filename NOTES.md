@@ -7,7 +7,6 @@
   - Cleveland's date filter goes by the year in which a work was begun. If it needs both dates inside the period, works that straddle a boundary are never drawn.
   - Both send a work's copyright notice in the field that's asked for. A record without that field is taken to have no notice, so a wrong name would hide them all. If both always send it, as null when there's none, its absence should make the terms unclear.
   - Chicago's type ids are those in src/chicago.stet, and it serves a search's first 1,000 results.
-- Should a draw give up on a category in which nearly everything is rejected? It doesn't, so that a reported shortage is real. If a museum's images all went missing or moved to another host, it could read that museum's whole category, and fill it from the other with exit code 0.
 - How alike must two records be to count as one work? Two impressions of a print can go to two students if the museums word its title or artist differently, as in "Francisco de Goya" and "Francisco José de Goya y Lucientes", or if it's anonymous or untitled. A looser match would catch more of those, and turn away more works that are different.
 - Should one bad image stop a draw? A file that's always empty, cut short, refused with a 403 or over 16 MB stops every seed that draws it, and in a short category that's every seed. To replace the work would let a passing fault change the sets.
 - Should each museum supply half? It doesn't: each listed work has the same chance, so the larger collection supplies more.

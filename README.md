@@ -24,6 +24,8 @@ A category is one medium in one period. The first example prints how each catego
     sets/draw-42/01-ann-lee/*.jpg
     sets/draw-42/02-bo-diaz/…
 
+If 50 of one museum's works running can't be used, the draw stops. That counts the works rejected for unclear reuse terms or no usable image since that museum's last pick, from one category to the next. Other rejections neither count nor reset it.
+
 Chicago allows 60 calls a minute, so expect a class of 30 to take some minutes. To use a mirror, set `CLEVELAND_URL`, `CLEVELAND_IMAGES_URL`, `CHICAGO_URL` or `CHICAGO_IMAGES_URL`.
 
 | Exit code | Meaning |
@@ -45,6 +47,7 @@ Each line ends with where its proof stops. They say what holds if a draw finishe
 - **Categories.** Each work was begun in its category's period, and no two categories of one medium share a year. If both periods and media are given, the categories are just those. Reading a work's year, searching for the right medium and years, and the default categories are only tested.
 - **Shortages.** A category's count is the number of works that the students really have. It's among the unfilled just when the class has too few, and so whenever any student has. Printing that, and the exit code, are only tested.
 - **Using up a category.** The shuffle gives no position twice, and a category ends short only after as many draws as the two museums listed works. Reading their counts, and finding the work at a position, are only tested.
+- **Unusable works.** A draw rejects at most 49 works for their terms or images for each work that it picks, and 98 more. Stopping at just the fiftieth of one museum's is only tested.
 - **Failed calls.** A call for a count, a page or an image that fails for good stops the draw. An image that's asked for is given up only if the first call, which follows no redirect, gets a 404 or 410, or if the reply is another kind of image. One that begins as a JPEG, or is cut off before it could, is never given up. Knowing the other kinds by their first bytes, and noticing a reply that's malformed, are only tested.
 - **Publishing.** A draw's folder gets its real name only after it's synced, and not if a page or an image couldn't be put in it. What that leaves after a crash is only tested.
 

@@ -52,6 +52,33 @@ spec fn is_in_its_period(pick: Pick, tallies: [Tally]) -> Bool {
 
 pub data MuseumFailure { museum: Museum, message: Text }
 
+// With this many unusable works running, the fault is the museum's, and to go on could read all of
+// its catalog.
+const streak_limit = 50
+
+// How many of each museum's works couldn't be used since its last pick, in any category.
+type Streaks { cleveland: Streak = 0, chicago: Streak = 0 }
+type Streak = Int where 0 <= it < streak_limit
+
+spec fn Streaks.total(self) -> Int { @cleveland + @chicago }
+
+// `rejection` is none for a pick.
+fn Streaks.note(edit self, museum: Museum, rejection: Rejection?) {
+  edit streak = match museum {
+    :cleveland => @cleveland
+    :chicago => @chicago
+  }
+
+  match rejection {
+    none => streak = 0
+    some(:unclear_terms | :no_image) => streak = Streak.of(streak + 1) else fail MuseumFailure {
+      museum,
+      message: "{streak_limit} of its works running couldn't be used",
+    }
+    some(:duplicate | :other_period) => {}
+  }
+}
+
 // One category's results, and the works on the pages that have been fetched, by position.
 type Results {
   in_cleveland: cleveland.Search,
@@ -164,10 +191,15 @@ proof fn only_its_share_grows(earlier: Picks, later: Picks, index: Int, category
   }
 }
 
+spec fn unusable(tally: Tally) -> Int {
+  tally.rejected.count(rejection => rejection is :unclear_terms | :no_image)
+}
+
 // Draws for the category at `index` until it's full or has no positions left.
 fn Museums.fill<E>(
   self,
   edit accepted: Picks,
+  edit streaks: Streaks,
   plan: Plan,
   index: Size,
   keep_image: fn(Str, [u8]) fails E,
@@ -179,6 +211,11 @@ fn Museums.fill<E>(
 
   claim if succeeds and result.picked < plan.wanted {
     result.picked + result.rejected.size == result.listed
+  }
+
+  // Each unusable work adds to a streak, and only a pick ends one.
+  claim if succeeds {
+    (old streaks).total() + unusable(result) <= 49 * result.picked + streaks.total()
   }
 
   // What's listed is all that both museums counted.
@@ -205,11 +242,14 @@ fn Museums.fill<E>(
   var undrawn = Positions.new(listed), rng = random.stream(plan.seed, index + 1)
   while tally.picked < plan.wanted {
     invariant tally.picked + tally.rejected.size == undrawn.drawn
+    invariant (old streaks).total() + unusable(tally) <= 49 * tally.picked + streaks.total()
     invariant adds_to(old accepted, accepted, index, category)
     invariant web.Client.get never failed and service.fetch_jpeg never failed
 
     work = @work_at(edit results, undrawn.next(edit rng) else break)
-    match @consider(edit accepted, work, category, index, keep_image) {
+    verdict = @consider(edit accepted, work, category, index, keep_image)
+    streaks.note(work.museum, verdict)
+    match verdict {
       some(rejection) => tally.rejected.push(rejection)
       none => tally.picked += 1
     }
@@ -222,10 +262,6 @@ spec fn is_filled_or_used_up(tally: Tally, plan: Plan, index: Int) -> Bool {
   plan.categories.get(index) == tally.category
     and (tally.picked == plan.wanted
       or (tally.picked < plan.wanted and tally.picked + tally.rejected.size == tally.listed))
-}
-
-spec fn unusable(tally: Tally) -> Int {
-  tally.rejected.count(rejection => rejection is :unclear_terms | :no_image)
 }
 
 // Passes each pick's image to `keep_image`, with its hash. Calls are made one at a time, since
@@ -251,17 +287,19 @@ pub fn Museums.draw<E>(self, plan: Plan, keep_image: fn(Str, [u8]) fails E) -> D
     web.Client.get never failed and service.fetch_jpeg never failed
   }
 
-  var accepted = Picks.new(), tallies = List<Tally>()
+  var accepted = Picks.new(), streaks = Streaks {}, tallies = List<Tally>()
   for index, category in plan.categories {
     invariant tallies.size == index
     invariant every at, tally in tallies { deal.share(accepted.all, at) == tally.picked }
     invariant every pick in accepted.all { is_in_its_period(pick, tallies) }
+    invariant tallies.sum(tally => unusable(tally))
+      <= 49 * tallies.sum(tally => tally.picked) + streaks.total()
 
     Log.line(
       "Drawing {index + 1} of {plan.categories.size}: {system.unquoted_line(category.title())}"
     )
     spec earlier = accepted
-    tallies.push(@fill(edit accepted, plan, index, keep_image))
+    tallies.push(@fill(edit accepted, edit streaks, plan, index, keep_image))
     proof only_its_share_grows(earlier, accepted, index, category)
   }
 
