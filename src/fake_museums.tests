@@ -78,6 +78,7 @@ fn FakeMuseums.send_image(edit self, image: Str) -> FakeResponse {
   @images_asked.push(image)
   if @mishaps.get(@images_asked.size - 1) is some(reply) { return reply }
   if image == "gone" { return FakeResponse { status: 404 } }
+  if image == "barred" { return FakeResponse { status: 403 } }
   if image == "moved" {
     return FakeResponse { status: 301, headers: [("location", "/hare")] }
   }

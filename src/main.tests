@@ -848,3 +848,23 @@ test "collections that are mostly unusable stop a draw just when they stop a pla
   options = "--period 1500..1599 --period 1600..1699 --medium drawing --medium print"
   check_against_plain(in_cleveland, in_chicago, request, options)
 }
+
+// ## Skipping a work
+
+test "a work whose image always fails stops the draw until it's skipped" {
+  with_museums(prints("a", 3), [Item { id: 9, title: "Owl", image: "barred" }], () => {
+    stopped = run_command("{pair_draw} --each 2")
+    check_stopped(stopped, chicago_title)
+    expect stopped.stderr.ends_with("Try again, and add --skip chicago-9 if it keeps failing.\n")
+
+    Peers.images_asked = []
+    run = run_command("{pair_draw} --each 2 --skip chicago-9")
+    expect run.exit_code == 1 and not Peers.images_asked.has("barred")
+    expect run.stdout.starts_with("""
+      Seed 1, 2 students
+      Skipping chicago-9
+
+      Prints, 1400 to 1599: 3 of 4, drawn from 4 listed (rejected: 1 skipped)
+      """)
+  })
+}
