@@ -16,8 +16,13 @@ import ./works { Museum, RecordId, Work }
 pub data Museums { cleveland: cleveland.Service, chicago: chicago.Service }
 
 // `wanted` is the number of works in each category, for the whole class.
-pub data Plan { seed: u64, students: Size, wanted: Size, categories: List<Category> }
-  where students > 0
+pub data Plan {
+  seed: u64,
+  students: Size,
+  wanted: Size,
+  categories: List<Category>,
+  skipped: Set<RecordId>,
+} where students > 0
 
 pub table Rejection | reason: Str {
   unclear_terms     | "with unclear reuse terms"
@@ -48,6 +53,10 @@ spec fn was_begun_in(work: Work, category: Category) -> Bool {
 
 spec fn is_in_its_period(pick: Pick, tallies: [Tally]) -> Bool {
   pick.category < tallies.size and was_begun_in(pick.work, tallies[pick.category].category)
+}
+
+spec fn is_skipped(work: Work, skipped: Set<RecordId>) -> Bool {
+  skipped.has(RecordId { museum: work.museum, number: work.id })
 }
 
 pub data MuseumFailure { museum: Museum, message: Text }
@@ -273,6 +282,13 @@ pub fn Museums.draw<E>(self, plan: Plan, keep_image: fn(Str, [u8]) fails E) -> D
 
   claim if succeeds {
     every index, tally in result.tallies { is_filled_or_used_up(tally, plan, index) }
+  }
+
+  // A skipped work is never dealt.
+  claim if succeeds {
+    every hand in result.hands {
+      every pick in hand { not is_skipped(pick.work, plan.skipped) }
+    }
   }
 
   // However large the catalogs are, it wades through no more than 49 unusable works before each

@@ -1,4 +1,5 @@
 // fairdraw ROSTER OUT [--seed N] [--each N] [--period FIRST..LAST]... [--medium NAME]...
+//   [--skip WORK]...
 import cli
 import error
 import io
@@ -11,16 +12,18 @@ import ./output { Output }
 import ./report
 import ./roster { Student }
 import ./sheet
+import ./works { RecordId }
 
 // Deals each student in ROSTER, a file with one name on each line, a study set of public-domain
 // works from the museums of Cleveland and Chicago. The sets are saved in OUT/draw-SEED.
 data Options {
   roster: cli.File,
   out: cli.File,
-  seed: u64?,              // repeats a draw (default: a new one)
-  per_student: Count = 1,  // works for each student in each category
-  periods: List<Period>,   // years to draw from (default: 1400..1599, 1600..1799, 1800..1929)
-  media: List<Medium>,     // what to draw (default: drawing, painting, print)
+  seed: u64?,               // repeats a draw (default: a new one)
+  per_student: Count = 1,   // works for each student in each category
+  periods: List<Period>,    // years to draw from (default: 1400..1599, 1600..1799, 1800..1929)
+  media: List<Medium>,      // what to draw (default: drawing, painting, print)
+  skipped: List<RecordId>,  // a work to leave out, such as chicago-9
 }
 
 Options is cli.Cli {
@@ -28,7 +31,8 @@ Options is cli.Cli {
   out as "OUT",
   per_student as "--each N",
   periods as "--period FIRST..LAST",
-  media as "--medium"
+  media as "--medium",
+  skipped as "--skip WORK"
 }
 
 type Count = Int where it >= 1
@@ -51,6 +55,10 @@ fn make_plan(options: Options, students: Size) -> Plan {
     result.students == students and result.wanted == options.per_student * students
   }
 
+  claim if succeeds {
+    every id: RecordId { result.skipped.has(id) == options.skipped.has(id) }
+  }
+
   wanted =
     Size.of(i128(options.per_student) * students) else fail error.other("--each is too large")
   Plan {
@@ -58,6 +66,7 @@ fn make_plan(options: Options, students: Size) -> Plan {
     students,
     wanted,
     categories: categories.combine(options.periods, options.media),
+    skipped: Set.of(options.skipped),
   }
 }
 

@@ -637,10 +637,15 @@ test "a mistake in the options or the roster is refused before any call" {
       ("class out --medium opera", "--medium"),
       ("class out --period 1700..1600", "two years in order"),
       ("class out --period 1..9 --period 9..12", "the periods 1..9 and 9..12 overlap"),
+      ("pair out --seed 1 --skip louvre-9", "--skip"),
+      ("pair out --seed 1 --skip chicago-", "--skip"),
+      ("pair out --seed 1 --skip chicago--9", "--skip"),
+      ("pair out --seed 1 --skip cleveland-3 --skip 9", "--skip"),
+      ("blank out --seed 1 --skip chicago-9", "roster"),
     )
     since = checkpoint()
     run = run_command(arguments)
-    expect run.exit_code == 2 and run.stderr.contains(message)
+    expect run.exit_code == 2 and run.stdout == "" and run.stderr.contains(message)
     expect since.outgoing_calls("GET").is_empty()
   })
 }
@@ -866,5 +871,13 @@ test "a work whose image always fails stops the draw until it's skipped" {
 
       Prints, 1400 to 1599: 3 of 4, drawn from 4 listed (rejected: 1 skipped)
       """)
+  })
+}
+
+test "skipping works doesn't let a seed's earlier draw be replaced" {
+  with_museums([], [], () => {
+    write_file("out/draw-1/report.txt", "Seed 1, 2 students\n")
+    run = run_command("pair out --seed 1 --skip chicago-9 --skip cleveland-3 --skip chicago-9")
+    expect run.exit_code == 4 and run.stdout == "" and run.stderr.contains("draw-1")
   })
 }

@@ -5,7 +5,7 @@ import ./picks { Pick }
 
 const style: Html = embed "style.html"
 
-pub fn image_name(pick: Pick) -> Text { "{pick.work.museum.name}-{pick.work.id}.jpg" }
+pub fn image_name(pick: Pick) -> Text { "{pick.work.record_id()}.jpg" }
 
 // `per_student` is how many works a full category gives each student.
 pub fn page(student: Str, hand: [Pick], categories: [Category], per_student: Int) -> Html {

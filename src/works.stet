@@ -29,6 +29,19 @@ pub data Work {
 // The two museums may use the same number for different records.
 pub data RecordId { museum: Museum, number: Int }
 
+pub RecordId is Shown {
+  fn text(self) -> Text { "{@museum.name}-{@number}" }
+}
+
+pub RecordId is FromText {
+  misfit = "must be cleveland- or chicago- and a record's number, such as chicago-9"
+
+  fn read(text: Str) -> RecordId? {
+    (name, digits) = text.cut('-')
+    RecordId { museum: try Museum.from_name(name), number: try (try digits).parse_digits(10) }
+  }
+}
+
 pub fn Work.record_id(self) -> RecordId { RecordId { museum: @museum, number: @id } }
 
 pub fn Work.shown_title(self) -> Str {

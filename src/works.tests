@@ -74,3 +74,15 @@ test "an artist is anonymous whatever their trade or country, unless they're nam
   expect name_of("Nadar and {nobody} {kind}", "Portrait") is not none
   expect name_of("Nadar ({kind} {nobody})", "Portrait") is not none
 }
+
+test "a record's id is read back as it's written" (museum: Museum, number: Size) {
+  id = RecordId { museum, number }
+  expect RecordId.read("{id}") == id
+}
+
+test "an id is a museum's name, a hyphen and digits" {
+  expect RecordId.read(each("chicago-9", "chicago-009")) == RecordId { museum: :chicago, number: 9 }
+  expect RecordId.read(each("", "chicago", "chicago9", "Chicago-9", " chicago-9", "-9")) is none
+  number = each("+9", "9 ", "9.jpg", "9-1", "1_000", "0x9", "٩", "9223372036854775808")
+  expect RecordId.read("chicago-{number}") is none
+}
