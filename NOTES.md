@@ -8,7 +8,6 @@
   - Both send a work's copyright notice in the field that's asked for. A record without that field is taken to have no notice, so a wrong name would hide them all. If both always send it, as null when there's none, its absence should make the terms unclear.
   - Chicago's type ids are those in src/chicago.stet, and it serves a search's first 1,000 results.
 - How alike must two records be to count as one work? Two impressions of a print can go to two students if the museums word its title or artist differently, as in "Francisco de Goya" and "Francisco José de Goya y Lucientes", or if it's anonymous or untitled. A looser match would catch more of those, and turn away more works that are different.
-- Should one bad image stop a draw? A file that's always empty, cut short, refused with a 403 or over 16 MB stops every seed that draws it, and in a short category that's every seed. To replace the work would let a passing fault change the sets.
 - Should each museum supply half? It doesn't: each listed work has the same chance, so the larger collection supplies more.
 
 ## Rules that must always hold
@@ -19,6 +18,7 @@
 5. A work on a museum's last page has the same chance as one on its first.
 6. Only the pages that hold a drawn position are fetched.
 7. A draw is saved whole or not at all, and never replaces an earlier one.
+8. A skipped work is never dealt.
 
 ## Other rules
 - Reuse terms are clear only if Cleveland says CC0 or Chicago says public domain, and the record has no copyright notice. A blank one counts as none.
@@ -35,5 +35,7 @@
 - A work with no year is in no period.
 - A short category isn't made up from another. The seed chooses who is dealt to first, and the deal goes on round the roster from one category to the next.
 - To repeat a draw, keep the roster in the same order and use the same options. The order of the options doesn't matter.
+- In `--skip`, zeros before a number are dropped, and a number of 2^63 or more, which no record can have, is refused.
+- A skipped record that's listed twice in one search still stops the draw.
 - A roster is UTF-8. Lines that look blank are skipped, and an empty roster or a repeated name, in any case, is refused.
 - A run that's killed leaves OUT/.unfinished-draw, which the next run removes.

@@ -16,6 +16,7 @@ Build it with `stet build -o tmp/fairdraw`, and keep the TLS helper that's writt
 | `--each N` | Works for each student in each category | 1 |
 | `--period FIRST..LAST` | Years in which a work was begun, negative for BCE. May be repeated, without overlap | 1400..1599, 1600..1799, 1800..1929 |
 | `--medium NAME` | drawing, painting, print, photograph or sculpture. May be repeated | drawing, painting, print |
+| `--skip WORK` | Leaves out one record, named as its image is: `cleveland-3` or `chicago-9`. May be repeated | None |
 
 A category is one medium in one period. The first example prints how each category was filled, and saves:
 
@@ -23,6 +24,8 @@ A category is one medium in one period. The first example prints how each catego
     sets/draw-42/01-ann-lee/index.html   her images, with captions and credits
     sets/draw-42/01-ann-lee/*.jpg
     sets/draw-42/02-bo-diaz/…
+
+An image that can't be fetched stops the draw, since to replace its work would let an outage change the sets. The message names the work, which you can `--skip` if it keeps failing. A replacement is then drawn as usual, and may be a duplicate of the skipped record. The summary's second line lists the works that you named, since repeating the draw takes the same ones.
 
 If 50 of one museum's works running can't be used, the draw stops. That counts the works rejected for unclear reuse terms or no usable image since that museum's last pick, from one category to the next. Other rejections neither count nor reset it.
 
@@ -33,7 +36,7 @@ Chicago allows 60 calls a minute, so expect a class of 30 to take some minutes. 
 | 0 | The sets are saved, and every category is filled |
 | 1 | The sets are saved, but a category ran short |
 | 2 | There's a mistake in the options, the roster or a setting |
-| 3 | A museum failed, and nothing was saved. Run it again with the same seed, or with another if one work's image keeps failing |
+| 3 | A museum or one of its images failed, its order changed, or 50 of its works running couldn't be used. Nothing was saved, so run it again with the same seed |
 | 4 | The sets couldn't be saved, this seed's draw is already there, or another run is using the folder |
 | 101, 141 | Its output couldn't be printed. The sets may have been saved, and report.txt then has the summary |
 
@@ -42,7 +45,8 @@ Each line ends with where its proof stops. They say what holds if a draw finishe
 
 - **No repeats.** In a draw, no two works have the same museum record, the same image hash, or the same artist and title, whether they go to two students or to one. Hashing the images, and how artists and titles are read and compared, are only tested. Two impressions of one print can still both be dealt, if they're anonymous or are catalogued in different words.
 - **Reuse terms.** Every work in a draw was read as public domain. A record is read so just when it says CC0 or public domain, and its copyright notice is absent or blank. Asking the museums for those fields is only tested.
-- **No false rejections.** A drawn work is turned away only if its terms are unclear, it's outside the period, it repeats an earlier pick, or fetching its image gave none. An image on the museum's host is asked for first. Reading the image's address, telling which replies are other kinds of image, and the counts in the report are only tested.
+- **No false rejections.** A drawn work is turned away only if it's skipped, its terms are unclear, it's outside the period, it repeats an earlier pick, or fetching its image gave none. An image on the museum's host is asked for first. Reading the image's address, telling which replies are other kinds of image, and the counts in the report are only tested.
+- **Skipping.** A skipped record is never dealt. If it's drawn, it's rejected as skipped, and its image isn't asked for. Reading a work's name from `--skip`, and the summary's line, are only tested.
 - **Even shares.** Students' shares of each category differ by at most one, and so do the sizes of their sets. Who is dealt to first is only tested.
 - **Categories.** Each work was begun in its category's period, and no two categories of one medium share a year. If both periods and media are given, the categories are just those. Reading a work's year, searching for the right medium and years, and the default categories are only tested.
 - **Shortages.** A category's count is the number of works that the students really have. It's among the unfilled just when the class has too few, and so whenever any student has. Printing that, and the exit code, are only tested.

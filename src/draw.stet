@@ -29,6 +29,7 @@ pub table Rejection | reason: Str {
   no_image          | "with no usable image"
   duplicate         | "already picked"
   other_period      | "outside the period"
+  skipped           | "skipped"
 }
 
 // `listed` is how many works the museums' searches counted.
@@ -84,7 +85,7 @@ fn Streaks.note(edit self, museum: Museum, rejection: Rejection?) {
       museum,
       message: "{streak_limit} of its works running couldn't be used",
     }
-    some(:duplicate | :other_period) => {}
+    some(:duplicate | :other_period | :skipped) => {}
   }
 }
 
@@ -146,7 +147,11 @@ fn Museums.image_of(self, work: Work) -> List<u8>? {
   }
 
   service.fetch_jpeg(images, work.image_address) catch e {
-    fail MuseumFailure { museum: work.museum, message: "the image of work {work.id}: {e}" }
+    advice = "Try again, and add --skip {work.record_id()} if it keeps failing."
+    fail MuseumFailure {
+      museum: work.museum,
+      message: "the image of work {work.id}: {e}. {advice}",
+    }
   }
 }
 
@@ -160,6 +165,7 @@ fn Museums.consider<E>(
   self,
   edit accepted: Picks,
   work: Work,
+  skipped: Set<RecordId>,
   category: Category,
   index: Size,
   keep_image: fn(Str, [u8]) fails E,
@@ -167,6 +173,7 @@ fn Museums.consider<E>(
   // A work is only rejected for a true reason, so a good one is never passed over.
   claim if succeeds and result is some(rejection) {
     match rejection {
+      :skipped => is_skipped(work, skipped)
       :unclear_terms => work.terms != :public_domain
       :other_period => not was_begun_in(work, category)
       :no_image => service.fetch_jpeg(_, work.image_address) returned none
@@ -175,6 +182,12 @@ fn Museums.consider<E>(
     }
   }
 
+  // A skipped work is rejected as that, whatever else is wrong with it or its image.
+  claim if is_skipped(work, skipped) {
+    succeeds and result == :skipped and service.fetch_jpeg never called
+  }
+
+  if skipped.has(work.record_id()) { return :skipped }
   if accepted.refusal(work) is some(refusal) { return rejection_for(refusal) }
   if not category.period.has(work) { return :other_period }
 
@@ -198,6 +211,10 @@ proof fn only_its_share_grows(earlier: Picks, later: Picks, index: Int, category
       == deal.share(earlier.all, other)
         + if other == index { later.all.size - earlier.all.size } else { 0 }
   }
+}
+
+spec fn leaves_out(accepted: Picks, skipped: Set<RecordId>) -> Bool {
+  every pick in accepted.all { not is_skipped(pick.work, skipped) }
 }
 
 spec fn unusable(tally: Tally) -> Int {
@@ -238,6 +255,10 @@ fn Museums.fill<E>(
   // It adds only works of this category, and leaves the earlier picks alone.
   claim if succeeds { result.category == plan.categories[index] }
   claim if succeeds { adds_to(old accepted, accepted, index, result.category) }
+  claim if succeeds and leaves_out(old accepted, plan.skipped) {
+    leaves_out(accepted, plan.skipped)
+  }
+
   claim if succeeds {
     web.Client.get never failed and service.fetch_jpeg never failed
   }
@@ -253,10 +274,11 @@ fn Museums.fill<E>(
     invariant tally.picked + tally.rejected.size == undrawn.drawn
     invariant (old streaks).total() + unusable(tally) <= 49 * tally.picked + streaks.total()
     invariant adds_to(old accepted, accepted, index, category)
+    invariant if leaves_out(old accepted, plan.skipped) { leaves_out(accepted, plan.skipped) }
     invariant web.Client.get never failed and service.fetch_jpeg never failed
 
     work = @work_at(edit results, undrawn.next(edit rng) else break)
-    verdict = @consider(edit accepted, work, category, index, keep_image)
+    verdict = @consider(edit accepted, work, plan.skipped, category, index, keep_image)
     streaks.note(work.museum, verdict)
     match verdict {
       some(rejection) => tally.rejected.push(rejection)
@@ -308,6 +330,7 @@ pub fn Museums.draw<E>(self, plan: Plan, keep_image: fn(Str, [u8]) fails E) -> D
     invariant tallies.size == index
     invariant every at, tally in tallies { deal.share(accepted.all, at) == tally.picked }
     invariant every pick in accepted.all { is_in_its_period(pick, tallies) }
+    invariant leaves_out(accepted, plan.skipped)
     invariant tallies.sum(tally => unusable(tally))
       <= 49 * tallies.sum(tally => tally.picked) + streaks.total()
 

@@ -841,6 +841,9 @@ fn wreck(edit rng: random.Rng) -> List<Item> {
   items
 }
 
+const four_shelves_options =
+  "--period 1500..1599 --period 1600..1699 --medium drawing --medium print"
+
 test "collections that are mostly unusable stop a draw just when they stop a plain one" (
   seed: u64,
   world: Int,
@@ -850,8 +853,7 @@ test "collections that are mostly unusable stop a draw just when they stop a pla
   in_cleveland = wreck(edit rng)
   in_chicago = wreck(edit rng)
   request = Request { seed, students: ["Ann", "Bo"], per_student: 2, shelves: four_shelves }
-  options = "--period 1500..1599 --period 1600..1699 --medium drawing --medium print"
-  check_against_plain(in_cleveland, in_chicago, request, options)
+  check_against_plain(in_cleveland, in_chicago, request, four_shelves_options)
 }
 
 // ## Skipping a work
@@ -880,4 +882,42 @@ test "skipping works doesn't let a seed's earlier draw be replaced" {
     run = run_command("pair out --seed 1 --skip chicago-9 --skip cleveland-3 --skip chicago-9")
     expect run.exit_code == 4 and run.stdout == "" and run.stderr.contains("draw-1")
   })
+}
+
+test "naming a work twice, or one that's never drawn, changes no student's folder" {
+  with_museums(prints("a", 10), [], () => {
+    expect run_command("pair calm --seed 1 {early_prints}").exit_code == 0
+    run = run_command("{pair_draw} --skip chicago-10 --skip chicago-3 --skip chicago-10")
+    expect run.exit_code == 0 and run.stdout.lines()[1] == "Skipping chicago-3, chicago-10"
+    for (folder, image) in [("01-ann", "cleveland-9.jpg"), ("02-bo", "cleveland-3.jpg")] {
+      files = files_in("out/draw-1/{folder}")
+      expect files.has(image) and files == files_in("calm/draw-1/{folder}")
+    }
+  })
+}
+
+test "a skipped record's duplicate may be dealt, and skips are counted last" {
+  impressions = List.filled_by(4, id => Item { id, title: "Hare", image: "hare" })
+  with_museums(impressions, [], () => {
+    run = run_command("{pair_draw} --skip cleveland-{each(0..4)}")
+    expect run.stdout.contains(
+      "1 of 2, drawn from 4 listed (rejected: 2 already picked, 1 skipped)"
+    )
+  })
+}
+
+test "a draw that skips any works is a plain draw that skips them" (seed: u64, world: Int) {
+  set_time_limit(120s)
+  var rng = random.new(world)
+  in_cleveland = wreck(edit rng)
+  in_chicago = jumble(edit rng, 60)
+  var request = Request { seed, students: ["Ann", "Bo"], per_student: 3, shelves: four_shelves }
+  var options = copy four_shelves_options
+  for _ in 0..rng.below(60) {
+    (museum, number) = (["cleveland", "chicago"][rng.below(2)], rng.below(70))
+    request.skips.push((museum, number))
+    options.add(" --skip {museum}-{number}")
+  }
+
+  check_against_plain(in_cleveland, in_chicago, request, options)
 }

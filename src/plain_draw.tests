@@ -8,7 +8,14 @@ pub data Shelf { kind: Text, first: Int, last: Int }
 
 pub fn Shelf.title(self) -> Text { "{@kind}s, {@first} to {@last}" }
 
-pub data Request { seed: u64, students: List<Text>, per_student: Int, shelves: List<Shelf> }
+pub data Request {
+  seed: u64,
+  students: List<Text>,
+  per_student: Int,
+  shelves: List<Shelf>,
+  skips: List<(Text, Int)> = [],
+}
+
 pub data Card { museum: Text, item: Item, shelf: Shelf }
 
 pub data Outcome { hands: List<List<Card>>, summary: Text, report: Text, is_short: Bool }
@@ -56,9 +63,11 @@ const unclear = "with unclear reuse terms"
 const no_image = "with no usable image"
 const duplicate = "already picked"
 const outside = "outside the period"
+const skipped = "skipped"
 
-fn rejection(card: Card, deck: [Card]) -> Text? {
+fn rejection(card: Card, deck: [Card], request: Request) -> Text? {
   item = card.item
+  if request.skips.has((card.museum, item.id)) { return skipped }
   if not item.is_free or item.notice is not none { return unclear }
   if deck.any(earlier => is_copy(earlier, card)) { return duplicate }
   if item.year < card.shelf.first or item.year > card.shelf.last { return outside }
@@ -83,7 +92,7 @@ fn unusable_since_last_pick(history: History, museum: Str) -> Int {
 
 fn counted(rejected: [Text]) -> Text {
   var counts = List<Text>()
-  for reason in [unclear, no_image, duplicate, outside] {
+  for reason in [unclear, no_image, duplicate, outside, skipped] {
     if rejected.has(reason) { counts.push("{rejected.count(it => it == reason)} {reason}") }
   }
 
@@ -94,7 +103,12 @@ pub fn draw(in_cleveland: [Item], in_chicago: [Item], request: Request) -> Outco
   seats = request.students.size
   wanted = seats * request.per_student
   var deck = List<Card>(), history: History = [], shortages = ""
-  var summary = "Seed {request.seed}, {seats} student{if seats == 1 { "" } else { "s" }}\n\n"
+  var summary = "Seed {request.seed}, {seats} student{if seats == 1 { "" } else { "s" }}"
+  for at, (museum, number) in Set.of(request.skips).keys().sorted() {
+    summary.add("{if at == 0 { "\nSkipping" } else { "," }} {museum}-{number}")
+  }
+
+  summary.add("\n\n")
   for index, shelf in request.shelves {
     cards = listed(in_cleveland, in_chicago, shelf)
     var order = List.filled_by(cards.size, at => Int(at)), seen = Set<Int>()
@@ -108,12 +122,13 @@ pub fn draw(in_cleveland: [Item], in_chicago: [Item], request: Request) -> Outco
         fail Stop { museum: card.museum, reason: "its order changed" }
       }
 
-      history.push((card, rejection(card, deck)))
+      verdict = rejection(card, deck, request)
+      history.push((card, verdict))
       if unusable_since_last_pick(history, card.museum) == 50 {
         fail Stop { museum: card.museum, reason: "50 of its works running couldn't be used" }
       }
 
-      if rejection(card, deck) is some(reason) {
+      if verdict is some(reason) {
         rejected.push(reason)
       } else {
         deck.push(card)

@@ -31,7 +31,13 @@ pub fn unfilled(plan: Plan, drawn: Draw) -> List<Tally> {
 }
 
 pub fn summary(plan: Plan, drawn: Draw) -> Text {
-  var text = "Seed {plan.seed}, {plan.students.with_noun("student", "students")}\n\n"
+  var text = "Seed {plan.seed}, {plan.students.with_noun("student", "students")}\n"
+  if not plan.skipped.is_empty() {
+    in_order = plan.skipped.keys().sorted_by(id => (id.museum.name, id.number))
+    text.add("Skipping {in_order.map(id => "{id}").join(", ")}\n")
+  }
+
+  text.add("\n")
   for tally in drawn.tallies {
     text.add("{tally.category.title()}: {tally.picked} of {plan.wanted}, ")
     text.add("drawn from {tally.listed.with_commas()} listed{rejections(tally)}\n")
