@@ -93,12 +93,9 @@ fn is_other_image(body: [u8]) -> Bool {
 
 const max_redirects = 3
 
-// Returns the path that the reply from `address` redirects to, if that's on the site.
-fn redirect_in(reply: web.SendResult, address: Str, site: web.Site) -> Url? {
-  :response(response) = reply else return none
-  if response.status is not 301 | 302 | 303 | 307 | 308 { return none }
-  location = try web.escape_reference(try response.header("location"))
-  site.path_to(try url.resolve_as_written(address, location))
+// Returns the path that a redirect from `address` leads to, if that's on the site.
+fn path_after(site: web.Site, address: Str, location: Str) -> Url? {
+  site.path_to(try url.resolve_as_written(address, try web.escape_reference(location)))
 }
 
 fn body_of(reply: web.SendResult) -> [u8] {
@@ -151,10 +148,18 @@ pub fn fetch_jpeg(images: web.Client, address: Str) -> List<u8>? {
 
   // The first call follows no redirect, so that its answer is known to be the address's own.
   own_address = try web.escape_reference(address)
-  var answer = images.send(try images.site.path_to(own_address), web.Request {})
+  own_path = try images.site.path_to(own_address)
+  var answer = images.send(own_path, web.Request {})
   if answer.status() is some(404 | 410) { return none }
-  if redirect_in(answer, own_address, images.site) is some(path) {
-    answer = images.send(path, web.Request { max_redirects: max_redirects - 1 })
+  if answer.status() is some(301 | 302 | 303 | 307 | 308) {
+    if answer is :response(redirect) and redirect.header("location") is some(location) {
+      if path_after(images.site, own_address, location) is some(path) {
+        answer = images.send(path, web.Request { max_redirects: max_redirects - 1 })
+      }
+    } else {
+      // Only the client can follow a redirect whose body broke off, or whose Location isn't UTF-8.
+      answer = images.send(own_path, web.Request { max_redirects })
+    }
   }
 
   body = body_of(answer)

@@ -60,6 +60,12 @@ test "a redirect within the host is followed, however it's written" {
   expect http.sent[1].url == "https://img.example/art/b%20c.jpg"
 }
 
+test "a redirect whose body broke off still leads to an image, and never gives one up" {
+  broken = web.SendResult.truncated(302, :ended_early)
+  expect fetch(List.filled(5, broken) + [image(jpeg)]) == jpeg
+  expect fetch(List.filled(5, broken) + [web.reply(404)]) fails error.Error { .. }
+}
+
 fn labeled(label: Str, body: [u8]) -> web.SendResult {
   :response(response) = web.reply(200, "", [("content-type", label)]) else panic("no response")
   :response(web.Response { ..response, body: copy body })
