@@ -921,3 +921,24 @@ test "a draw that skips any works is a plain draw that skips them" (seed: u64, w
 
   check_against_plain(in_cleveland, in_chicago, request, options)
 }
+
+// ## What the teacher is told
+
+// Checks all that's printed when the image of Cleveland's only work stops the draw.
+fn check_reason(reason: Str) {
+  run = run_command(pair_draw)
+  check_stopped(run, cleveland_title)
+  expect run.stderr == """
+    Seed 1
+    Drawing 1 of 1: Prints, 1400 to 1599
+    fairdraw: {cleveland_title}: the image of work 1: {reason}. Try again, and add --skip cleveland-1 if it keeps failing.
+
+    """
+}
+
+const bad_redirect = "it was redirected to another site, or in a way that can't be followed"
+
+test "a redirect to another host is explained in a teacher's words" {
+  Peers.mishaps[0] = redirect("https://elsewhere.example/a0")
+  with_museums(prints("a", 1), [], () => check_reason(bad_redirect))
+}
