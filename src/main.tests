@@ -671,7 +671,11 @@ fn labeled(label: Str, body: [u8]) -> FakeResponse {
 
 test "a redirect to a 404, or a page that's labeled as a JPEG, stops the draw" {
   Peers.mishaps[0] = each(redirect("/gone"), labeled("image/jpeg", "<html>Back soon</html>"))
-  with_museums(prints("a", 10), [], () => check_stopped(run_command(pair_draw), cleveland_title))
+  with_museums(prints("a", 10), [], () => {
+    run = run_command(pair_draw)
+    check_stopped(run, cleveland_title)
+    expect run.stderr.contains("--skip cleveland-3 ")
+  })
 }
 
 test "a work whose image is a PNG is replaced" {
@@ -941,4 +945,30 @@ const bad_redirect = "it was redirected to another site, or in a way that can't 
 test "a redirect to another host is explained in a teacher's words" {
   Peers.mishaps[0] = redirect("https://elsewhere.example/a0")
   with_museums(prints("a", 1), [], () => check_reason(bad_redirect))
+}
+
+test "every kind of bad reply for an image is explained in a teacher's words, and in no others" {
+  cases: List<(List<FakeResponse>, Text)> = [
+    ([redirect("/hop"), redirect("https://elsewhere.example/a0")], bad_redirect),
+    (List.filled(4, redirect("/a0")), bad_redirect),
+    (List.filled(2, FakeResponse { status: 302 }), bad_redirect),
+    ([redirect("/gone")], "it was redirected to an address that has nothing"),
+    ([FakeResponse { status: 403 }], "the museum didn't send it (error 403)"),
+    (List.filled(5, FakeResponse { status: 503 }), "the museum didn't send it (error 503)"),
+    (
+      [labeled("image/jpeg", "<html>Back soon</html>")],
+      "the museum sent something else in its place",
+    ),
+    ([labeled("image/jpeg", [0xff, 0xd8, 0xff])], "it was cut short"),
+  ]
+  (replies, reason) = each(cases)
+  for at, reply in replies { Peers.mishaps[at] = reply }
+  with_museums(prints("a", 1), [], () => check_reason(reason))
+}
+
+test "an image host that doesn't answer is explained in a teacher's words, and in no others" {
+  with_museums(prints("a", 1), [], () => {
+    set_peer("cleveland-images", each(:down, :drop, :stall))
+    check_reason("the museum couldn't be reached")
+  })
 }

@@ -1,6 +1,7 @@
 #!/usr/bin/env python3
 # Runs the built tool over real sockets, against one small server that stands in for two huge
 # collections. It needs the program's path in PROGRAM and a free port in PORT.
+import contextlib
 import hashlib
 import http.server
 import json
@@ -14,6 +15,7 @@ CLEVELAND_SIZE = 1_000_000  # in each category
 TYPES = ["Drawing", "Painting", "Print"]
 calls = {"cleveland": 0, "chicago": 0, "images": 0}
 chicago_ids = range(0)
+image_size = 20_000
 
 
 def cleveland_results(query):
@@ -58,11 +60,12 @@ class Museums(http.server.BaseHTTPRequestHandler):
         elif service == "chicago":
             body = json.dumps(chicago_results(json.loads(query["params"]))).encode()
         else:
-            body = b"\xff\xd8\xff\xda\0\2" + address.path.encode().ljust(20_000) + b"\xff\xd9"
+            body = b"\xff\xd8\xff\xda\0\2" + address.path.encode().ljust(image_size - 8) + b"\xff\xd9"
         self.send_response(200)
         self.send_header("Content-Length", str(len(body)))
         self.end_headers()
-        self.wfile.write(body)
+        with contextlib.suppress(ConnectionError):  # The tool hangs up on a huge image.
+            self.wfile.write(body)
 
     def log_message(self, *_):
         pass
@@ -79,11 +82,16 @@ settings = {
 }
 
 
+def run(out, *options):
+    command = [os.environ["PROGRAM"], "class.txt", out, "--seed", "42", *options]
+    return subprocess.run(command, env={**os.environ, **settings}, capture_output=True, text=True)
+
+
 def draw(students, out, *options):
     """Returns the hash of each file that the draw saved."""
     pathlib.Path("class.txt").write_text("".join(f"Student {n}\n" for n in range(students)))
-    command = [os.environ["PROGRAM"], "class.txt", out, "--seed", "42", *options]
-    subprocess.run(command, env={**os.environ, **settings}, check=True)
+    finished = run(out, *options)
+    assert finished.returncode == 0, finished.stderr
     assert os.listdir(out) == ["draw-42"]
     folder = pathlib.Path(out, "draw-42")
     return {
@@ -106,3 +114,15 @@ one_category = ["--period", "1400..1599", "--medium", "print"]
 files = draw(6, "first", *one_category)
 assert {path.stem.split("-")[0] for path in files if path.suffix == ".jpg"} == {"cleveland", "chicago"}
 assert draw(6, "second", *one_category) == files
+
+# The largest image is dealt. One byte more stops the draw, in a teacher's words.
+chicago_ids = range(0)
+image_size = 16 << 20
+[work] = [path.stem for path in draw(1, "largest", *one_category) if path.suffix == ".jpg"]
+image_size += 1
+stopped = run("huge", *one_category)
+assert stopped.returncode == 3 and os.listdir("huge") == []
+assert stopped.stderr.splitlines()[2:] == [
+    f"fairdraw: The Cleveland Museum of Art: the image of work {work.split('-')[1]}: it's too large"
+    f" (the limit is 16 MB). Try again, and add --skip {work} if it keeps failing."
+], stopped.stderr
