@@ -1,6 +1,7 @@
 // fairdraw ROSTER OUT [--seed N] [--each N] [--period FIRST..LAST]... [--medium NAME]...
 //   [--skip WORK]...
 import cli
+import client
 import error
 import io
 import system
@@ -106,7 +107,11 @@ fn run(options: Options) -> Exit {
 
   Log.line("Seed {plan.seed}")
   drawn = {
-    drawn = museums.draw(plan, (hash, image) => out.hold_image(hash, image))
+    // The client's log lines are for programmers, and a failure has its own message.
+    drawn = with Http = client.new_pool(quiet: true) {
+      museums.draw(plan, (hash, image) => out.hold_image(hash, image))
+    }
+
     save(out, students, plan, drawn)
     drawn
   } catch e {

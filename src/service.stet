@@ -92,15 +92,37 @@ fn is_other_image(body: [u8]) -> Bool {
 }
 
 const max_redirects = 3
+const max_megabytes = 16
+
+fn ask(images: web.Client, path: Url, redirects: Int) -> web.SendResult {
+  images.send(path, web.Request { max_redirects: redirects, max_body: max_megabytes << 20 })
+}
 
 // Returns the path that a redirect from `address` leads to, if that's on the site.
 fn path_after(site: web.Site, address: Str, location: Str) -> Url? {
   site.path_to(try url.resolve_as_written(address, try web.escape_reference(location)))
 }
 
+const cut_short: LogLine = "it was cut short"
+
+// Says why a reply has no image. The client's own messages are written for programmers.
+fn trouble_with(reply: web.SendResult) -> LogLine {
+  status = reply.status() else return "the museum couldn't be reached"
+  match status {
+    200..=299 if reply is :too_large(_, :body) => "it's too large (the limit is {max_megabytes} MB)"
+    200..=299 => cut_short
+    300..=399 => "it was redirected to another site, or in a way that can't be followed"
+    404 | 410 => "it was redirected to an address that has nothing"
+    else => "the museum didn't send it (error {status})"
+  }
+}
+
 fn body_of(reply: web.SendResult) -> [u8] {
-  if reply is :response(response) and response.ok() { return response.full_body() }
-  fail error.other("{reply}")
+  if reply is :response(response) and response.ok() and not response.truncated {
+    return response.body
+  }
+
+  fail error.other(trouble_with(reply))
 }
 
 // Returns none only if the museum has no usable image. Any other trouble might pass, so it's a
@@ -149,16 +171,16 @@ pub fn fetch_jpeg(images: web.Client, address: Str) -> List<u8>? {
   // The first call follows no redirect, so that its answer is known to be the address's own.
   own_address = try web.escape_reference(address)
   own_path = try images.site.path_to(own_address)
-  var answer = images.send(own_path, web.Request {})
+  var answer = ask(images, own_path, redirects: 0)
   if answer.status() is some(404 | 410) { return none }
   if answer.status() is some(301 | 302 | 303 | 307 | 308) {
     if answer is :response(redirect) and redirect.header("location") is some(location) {
       if path_after(images.site, own_address, location) is some(path) {
-        answer = images.send(path, web.Request { max_redirects: max_redirects - 1 })
+        answer = ask(images, path, max_redirects - 1)
       }
     } else {
       // Only the client can follow a redirect whose body broke off, or whose Location isn't UTF-8.
-      answer = images.send(own_path, web.Request { max_redirects })
+      answer = ask(images, own_path, max_redirects)
     }
   }
 
@@ -168,10 +190,11 @@ pub fn fetch_jpeg(images: web.Client, address: Str) -> List<u8>? {
   // A cut may come before a JPEG's first mark is whole, or before its first byte. The reply's
   // length is no help, since a proxy may give the length of the part that it got.
   may_be_jpeg = jpeg_start.starts_with(body.first_items(jpeg_start.size))
-  if not may_be_jpeg { fail error.other("it sent something other than an image") }
-  if not body.starts_with(jpeg_start) or not reaches_its_end(body) {
-    fail error.other("it was cut short")
+  if not may_be_jpeg {
+    fail error.other("the museum sent something else in its place")
   }
+
+  if not body.starts_with(jpeg_start) or not reaches_its_end(body) { fail error.other(cut_short) }
 
   copy body
 }
