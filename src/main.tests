@@ -910,6 +910,13 @@ test "a skipped record's duplicate may be dealt, and skips are counted last" {
   })
 }
 
+test "a skipped work neither counts toward the fifty nor resets them" {
+  (lost, exit_code) = each((50, 1), (51, 3))
+  with_museums(lost_prints(lost), [], () => {
+    expect run_command("{pair_draw} --skip cleveland-{each(7, 20, 33)}").exit_code == exit_code
+  })
+}
+
 test "a draw that skips any works is a plain draw that skips them" (seed: u64, world: Int) {
   set_time_limit(120s)
   var rng = random.new(world)

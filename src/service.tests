@@ -94,6 +94,10 @@ test "a PNG, GIF, WebP or TIFF is unusable whatever its label, once all of its s
   }
 }
 
+test "another kind of image is unusable after a redirect too" {
+  expect fetch([redirect("/b"), image(each(other_kinds))]) is none
+}
+
 test "anything else that's labeled as an image is a failure" {
   body = each("\0\0\0\0", "<svg/>", "BM", "RIFF1234WAVE", "GIFT SHOP", " GIF89a")
   expect fetch([labeled(each("image/jpeg", "image/png"), body)]) fails error.Error { .. }
