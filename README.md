@@ -1,7 +1,7 @@
 # Fair Draw of Artworks
 `fairdraw` deals each art student a study set of public-domain works from the Cleveland Museum of Art and the Art Institute of Chicago. For each period and medium it asks both museums for a count, draws random positions, and fetches only the pages that hold them. It replaces a work that has unclear reuse terms, has no usable image, or duplicates another pick.
 
-**It has only been run against stand-ins for the museums,** since it was written without a network. NOTES.md says what it assumes of their services.
+**It has only been run against stand-ins for the museums,** since it was written without a network. "Limits" below says what it assumes of their services.
 
 ## Running it
 Build it with `stet build -o tmp/fairdraw`, and keep the TLS helper that's written beside it. List the class with one name on each line:
@@ -27,8 +27,6 @@ A category is one medium in one period. The first example prints how each catego
 
 An image that can't be fetched stops the draw, since to replace its work would let an outage change the sets. The message names the work, which you can `--skip` if it keeps failing. A replacement is then drawn as usual, and may be a duplicate of the skipped record. The summary's second line lists the works that you named, since repeating the draw takes the same ones.
 
-If 50 of one museum's works running can't be used, the draw stops. That counts the works rejected for unclear reuse terms or no usable image since that museum's last pick, from one category to the next. Other rejections neither count nor reset it.
-
 Chicago allows 60 calls a minute, so expect a class of 30 to take some minutes. To use a mirror, set `CLEVELAND_URL`, `CLEVELAND_IMAGES_URL`, `CHICAGO_URL` or `CHICAGO_IMAGES_URL`.
 
 | Exit code | Meaning |
@@ -39,6 +37,17 @@ Chicago allows 60 calls a minute, so expect a class of 30 to take some minutes. 
 | 3 | A museum or one of its images failed, its order changed, or 50 of its works running couldn't be used. Nothing was saved, so run it again with the same seed |
 | 4 | The sets couldn't be saved, this seed's draw is already there, or another run is using the folder |
 | 101, 141 | Its output couldn't be printed. The sets may have been saved, and report.txt then has the summary |
+
+## Limits
+- If 50 of one museum's works running can't be used, the draw stops. That counts the works rejected for unclear reuse terms or no usable image since that museum's last pick, from one category to the next. Other rejections neither count nor reset it.
+- If one record turns up at two positions of one museum's search, on the pages that were fetched anyway, the draw stops and says that the museum's order changed. A change that repeats no record on those pages goes unnoticed, and can give a seed other sets.
+- An outage goes unnoticed, and changes the sets, if it looks like the museum's true answer: a 404 or 410 from an image's own address, or another picture in the image's place.
+
+Both clients were written from memory of the published APIs. They assume that:
+- Cleveland returns a search in the same order each time. No order is asked for.
+- Cleveland's date filter goes by the year in which a work was begun. If it needs both dates inside the period, works that straddle a boundary are never drawn.
+- Both museums send a work's copyright notice in the field that's asked for. A record without that field has no notice, so a wrong name would hide them all.
+- Chicago's type ids are those in src/chicago.stet, and it serves a search's first 1,000 results.
 
 ## What's proved
 Each line ends with where its proof stops. They say what holds if a draw finishes. That a sound request does finish is only tested.
@@ -57,7 +66,9 @@ Each line ends with where its proof stops. They say what holds if a draw finishe
 
 ## What's only tested
 - The folders, pages and report show the draw that was made, with the right names, categories, captions and credits. On generated collections they're compared with a plain draw (src/plain_draw.tests), which also notices if a change gives an old seed new sets.
-- The same seed gives the same files, even on a bad network.
+- The same seed gives the same files, even on a bad network. A redirect to a 404, or a page in an image's place, stops the draw.
+- A record at two positions stops the draw, and one in two searches doesn't.
+- An image that stops the draw is explained in plain words, with how to skip it.
 - Picks are spread evenly over both collections, and only the pages needed are fetched, each once for its category.
 - A draw is saved whole or not at all, and never replaces another, despite a kill, a power cut, a failing disk or a second run.
 - Calls to Chicago stay within its limits.
@@ -65,6 +76,4 @@ Each line ends with where its proof stops. They say what holds if a draw finishe
 The stand-ins send only the fields that are asked for. But their field names and type ids come from the same memory as the program's, so the tests catch a change to those, and not a mistake in both.
 
 ## What's checked as it runs
-Each page of results is checked, as it arrives, against the count that the museum gave. If one record turns up at two positions of one museum's search, on the pages that were fetched anyway, the draw stops and says that the museum's order changed. A change of order that repeats no record on those pages goes unnoticed, and can give a seed other sets.
-
-Each image is checked to reach a JPEG's end mark, but isn't decoded.
+Each page of results is checked, as it arrives, against the count that the museum gave. Its records are checked against those that the search has already given. Each image is checked to reach a JPEG's end mark, but isn't decoded.
