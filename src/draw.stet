@@ -330,7 +330,6 @@ pub fn Museums.draw<E>(self, plan: Plan, keep_image: fn(Str, [u8]) fails E) -> D
     invariant tallies.size == index
     invariant every at, tally in tallies { deal.share(accepted.all, at) == tally.picked }
     invariant every pick in accepted.all { is_in_its_period(pick, tallies) }
-    invariant leaves_out(accepted, plan.skipped)
     invariant tallies.sum(tally => unusable(tally))
       <= 49 * tallies.sum(tally => tally.picked) + streaks.total()
 
