@@ -61,7 +61,7 @@ Each line ends with where its proof stops. They say what holds if a draw finishe
 - **Shortages.** A category's count is the number of works that the students really have. It's among the unfilled just when the class has too few, and so whenever any student has. Printing that, and the exit code, are only tested.
 - **Using up a category.** The shuffle gives no position twice, and a category ends short only after as many draws as the two museums listed works. Reading their counts, and finding the work at a position, are only tested.
 - **Unusable works.** A draw rejects at most 49 works for their terms or images for each work that it picks, and 98 more. Stopping at just the fiftieth of one museum's is only tested.
-- **Failed calls.** A call for a count, a page or an image that fails for good stops the draw. An image that's asked for is given up only if the first call, which follows no redirect, gets a 404 or 410, or if the reply is another kind of image. One that begins as a JPEG, or is cut off before it could, is never given up. Knowing the other kinds by their first bytes, and noticing a reply that's malformed, are only tested.
+- **Failed calls.** A call for a count or a page that fails for good stops the draw. So does an image that's asked for and doesn't come, unless the first call, which follows no redirect, gets a 404 or 410, or the reply is another kind of image. One that begins as a JPEG, or is cut off before it could, is never given up. Knowing the other kinds by their first bytes, and noticing a reply that's malformed, are only tested.
 - **Publishing.** A draw's folder gets its real name only after it's synced, and not if a page or an image couldn't be put in it. What that leaves after a crash is only tested.
 
 ## What's only tested
