@@ -22,7 +22,7 @@
 - A caption names all of a work's makers, but only the first is compared.
 - Duplicates are only looked for within one draw. Another seed may repeat a work.
 - An image is unusable if it has no valid address on the museum's image host, if that address itself gives a 404 or 410, or if its bytes begin as a PNG, GIF, WebP or TIFF does, whatever its label.
-- Any other reply that isn't a whole JPEG stops the draw, after five tries if the trouble looks temporary. So does a 404 or 410 after a redirect, even one that leads back to the image's own address.
+- Any other reply that isn't a whole JPEG stops the draw, after at least five tries if the trouble looks temporary. So does a 404 or 410 after a redirect, even one that leads back to the image's own address.
 - Up to three redirects are followed, if they stay on the image host and below its path. Any other redirect stops the draw, and so does an image over 16 MB.
 - A mirror of Cleveland's images has the same paths as the museum's own host.
 - A page that disagrees with its museum's count stops the draw.

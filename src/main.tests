@@ -678,6 +678,15 @@ test "a redirect to a 404, or a page that's labeled as a JPEG, stops the draw" {
   })
 }
 
+test "after a redirect to passing trouble, an image is asked for at its own address again" {
+  Peers.mishaps[0] = redirect("/closed")
+  Peers.mishaps[1] = FakeResponse { status: each(429, 500, 502, 503, 504) }
+  with_museums(prints("a", 10), [], () => {
+    expect run_command(pair_draw).exit_code == 0
+    expect Peers.images_asked == ["a2", "closed", "a2", "a8"]
+  })
+}
+
 test "a work whose image is a PNG is replaced" {
   Peers.mishaps[0] = labeled("image/png", concat([[0x89], "PNG\r\n\u{1a}\n\0\0\0\rIHDR"]))
   with_museums(prints("a", 10), [], () => {

@@ -12,6 +12,8 @@ pub const page_size = 20
 // A run of search results. The first is at position `start`.
 pub data Page { start: Size, works: List<Work> }
 
+const temporary_statuses: List<u16> = [429, 500, 502, 503, 504]
+
 pub fn client(address: Url, max_rate: rate_limit.WindowLimit? = none) -> web.Client {
   web.Client {
     site: web.site(address),
@@ -19,7 +21,7 @@ pub fn client(address: Url, max_rate: rate_limit.WindowLimit? = none) -> web.Cli
     headers: [("user-agent", "fairdraw")],
     retry: web.Retry {
       max_attempts: 5,
-      statuses: [429, 500, 502, 503, 504],
+      statuses: temporary_statuses,
       first_delay: 1s,
       max_delay: 15s,
       time_limit: 5m,
@@ -103,6 +105,32 @@ fn path_after(site: web.Site, address: Str, location: Str) -> Url? {
   site.path_to(try url.resolve_as_written(address, try web.escape_reference(location)))
 }
 
+fn looks_temporary(reply: web.SendResult) -> Bool {
+  match reply {
+    :response(response) => temporary_statuses.has(response.status)
+    :truncated(..) | :not_sent(_) | :lost(_) | :timed_out => true
+    :too_large(..) | :invalid(_) | :canceled(_) => false
+  }
+}
+
+// Returns the reply at the end of a redirect from an image's own address.
+fn follow(
+  images: web.Client,
+  own_address: Str,
+  own_path: Url,
+  take redirect: web.SendResult,
+) -> web.SendResult {
+  if redirect is :response(response) and response.header("location") is some(location) {
+    path = path_after(images.site, own_address, location) else return redirect
+    reply = ask(web.Client { ..images, retry: none }, path, max_redirects - 1)
+    if not looks_temporary(reply) { return reply }
+  }
+
+  // More tries start at the image's own address, since the redirect may be part of an outage. The
+  // client can also follow one whose body broke off, or whose Location isn't UTF-8.
+  ask(images, own_path, max_redirects)
+}
+
 const cut_short: LogLine = "it was cut short"
 
 // Says why a reply has no image. The client's own messages are written for programmers.
@@ -174,14 +202,7 @@ pub fn fetch_jpeg(images: web.Client, address: Str) -> List<u8>? {
   var answer = ask(images, own_path, redirects: 0)
   if answer.status() is some(404 | 410) { return none }
   if answer.status() is some(301 | 302 | 303 | 307 | 308) {
-    if answer is :response(redirect) and redirect.header("location") is some(location) {
-      if path_after(images.site, own_address, location) is some(path) {
-        answer = ask(images, path, max_redirects - 1)
-      }
-    } else {
-      // Only the client can follow a redirect whose body broke off, or whose Location isn't UTF-8.
-      answer = ask(images, own_path, max_redirects)
-    }
+    answer = follow(images, own_address, own_path, answer)
   }
 
   body = body_of(answer)
