@@ -9,6 +9,7 @@ import ./categories { Medium, Period }
 import ./chicago
 import ./cleveland
 import ./draw { Draw, MuseumFailure, Museums, Plan }
+import ./history_file
 import ./output { Output }
 import ./report
 import ./roster { Student }
@@ -72,7 +73,7 @@ fn make_plan(options: Options, students: Size) -> Plan {
 }
 
 fn save(out: Output, students: [Student], plan: Plan, drawn: Draw) {
-  // A draw isn't published if a page or an image couldn't be put in its folder.
+  // A draw isn't published if a page, an image or its history couldn't be put in its folder.
   claim before output.Output.finish(_, _) { io.save never failed and io.rename_new never failed }
 
   for seat, hand in drawn.hands {
@@ -86,6 +87,7 @@ fn save(out: Output, students: [Student], plan: Plan, drawn: Draw) {
     }
   }
 
+  out.add_history(history_file.encode(history_file.entry(plan.seed, students, drawn.hands)))
   out.finish(report.summary(plan, drawn) + report.who_has_what(students, drawn))
 }
 

@@ -82,7 +82,7 @@ test "each student gets a folder with a page and its images" {
     expect run.stdout.ends_with("\nEvery category is filled.\n\nThe sets are in out/draw-1\n")
 
     files = files_in("out/draw-1")
-    expect files.size == 7 and files_in("out").size == 7
+    expect files.size == 8 and files_in("out").size == 8
     for (name, image, title) in [
       ("cleveland-1", "a0", "a 0"),
       ("cleveland-2", "a1", "a 1"),
@@ -471,7 +471,7 @@ fn check_against_plain(
     expect run.stdout == "{expected.summary}\nThe sets are in {saved}\n"
     expect run.exit_code == if expected.is_short { 1 } else { 0 }
     expect text_in(saved, "report.txt") == expected.report
-    expect files_in("out").size == 1 + expected.hands.sum(hand => hand.size + 1)
+    expect files_in("out").size == 2 + expected.hands.sum(hand => hand.size + 1)
     for seat, student in request.students {
       folder = "{saved}/0{seat + 1}-{student.lower_ascii()}"
       check_folder(folder, student, expected.hands[seat], request)
@@ -986,5 +986,19 @@ test "an image host that doesn't answer is explained in a teacher's words, and i
   with_museums(prints("a", 1), [], () => {
     set_peer("cleveland-images", each(:down, :drop, :stall))
     check_reason("the museum couldn't be reached")
+  })
+}
+
+// ## Following earlier draws
+
+test "a draw saves who was dealt what beside its report" {
+  with_museums(prints("a", 1), [], () => {
+    write_file("class", "Ann\n")
+    expect run_command("class out --seed 7 {early_prints}").exit_code == 0
+    expect text_in("out/draw-7", "history.json")
+      == `{"draw":{"seed":7,"works":[{"student":"Ann","museum":"cleveland","id":1,`
+        + `"artist":"Ada Quill","title":"a 0",`
+        + `"image_hash":"b277dbe568e8b481414e4372153176f6f4f608e40bc704811a52622413892e36"}]},`
+        + `"followed":[]}`
   })
 }

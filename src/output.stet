@@ -33,6 +33,10 @@ pub fn Output.give_image(self, hash: Str, folder: Str, name: Str) {
   io.rename_new("{@unfinished}/{hash}", "{@unfinished}/{folder}/{name}", durable: false)
 }
 
+pub fn Output.add_history(self, history: Str) {
+  io.save("{@unfinished}/history.json", history, durable: false)
+}
+
 pub fn Output.finish(self, report: Str) {
   // The draw gets its real name only once all of it is on the disk.
   claim before io.rename_new(from, _, _) { io.save returned _ and io.sync_tree(from) returned _ }

@@ -104,7 +104,7 @@ def draw(students, out, *options):
 files = draw(300, "school")
 images = [path for path in files if path.suffix == ".jpg"]
 assert len({files[path] for path in images}) == len(images) == calls["images"] == 300 * 9
-assert len(files) == len(images) + 300 + 1
+assert len(files) == len(images) + 300 + 2
 assert not any(path.stem.endswith("0") for path in images), "a work has unclear terms"
 assert calls["cleveland"] < 1.2 * len(images), calls
 
