@@ -8,6 +8,7 @@ import ./categories { Category }
 import ./chicago
 import ./cleveland
 import ./deal
+import ./history { History }
 import ./picks { Pick, Picks }
 import ./positions { Positions }
 import ./service
@@ -22,6 +23,7 @@ pub data Plan {
   wanted: Size,
   categories: List<Category>,
   skipped: Set<RecordId>,
+  history: History,
 } where students > 0
 
 pub table Rejection | reason: Str {

@@ -1,6 +1,6 @@
 // The form of history.json.
 import json { Json }
-import ./history { Dealt, PastDraw }
+import ./history { Dealt, History, PastDraw }
 import ./picks { Pick }
 import ./roster { Student }
 
@@ -29,4 +29,36 @@ pub fn entry(seed: u64, students: [Student], hands: [List<Pick>]) -> PastDraw {
   PastDraw { seed, works }
 }
 
-pub fn encode(draw: PastDraw) -> Text { json.encode(Saved { draw, followed: [] }) }
+// The followed draws are sorted, so that the order in which they were named leaves no trace.
+pub fn encode(draw: PastDraw, earlier: History) -> Text {
+  followed = earlier.draws.keys().sorted_by(past => (past.seed, json.encode(past)))
+  json.encode(Saved { draw, followed })
+}
+
+pub table Problem | message: Str {
+  no_folder       | "there's no such folder"
+  not_folder      | "it's a file, and not a draw's folder"
+  missing         | "it has no history.json, so it isn't a draw's folder, or was saved before draws kept a history"
+  unreadable      | "its history.json can't be read"
+  cut_short       | "its history.json is cut short"
+  not_history     | "its history.json is damaged, or isn't a draw's history"
+}
+
+// Adds the draw that saved this file, and all those that it followed.
+pub fn follow(edit earlier: History, contents: [u8]) {
+  saved = json.decode_saved<Saved>(contents) catch _ {
+    fail if is_cut_short(contents) { Problem.cut_short } else { Problem.not_history }
+  }
+
+  earlier.add(saved.draw)
+  for draw in take saved.followed { earlier.add(draw) }
+}
+
+fn is_cut_short(contents: [u8]) -> Bool {
+  whole_chars = contents.trim_partial_char()
+  _ = json.decode_saved<Saved>(whole_chars) catch e {
+    return e.cause == :not_json and e.offset == whole_chars.size
+  }
+
+  false
+}

@@ -1,5 +1,5 @@
 // fairdraw ROSTER OUT [--seed N] [--each N] [--period FIRST..LAST]... [--medium NAME]...
-//   [--skip WORK]...
+//   [--skip WORK]... [--after DRAW]...
 import cli
 import client
 import error
@@ -9,7 +9,8 @@ import ./categories { Medium, Period }
 import ./chicago
 import ./cleveland
 import ./draw { Draw, MuseumFailure, Museums, Plan }
-import ./history_file
+import ./history { History }
+import ./history_file { Problem }
 import ./output { Output }
 import ./report
 import ./roster { Student }
@@ -21,11 +22,12 @@ import ./works { RecordId }
 data Options {
   roster: cli.File,
   out: cli.File,
-  seed: u64?,               // repeats a draw (default: a new one)
-  per_student: Count = 1,   // works for each student in each category
-  periods: List<Period>,    // years to draw from (default: 1400..1599, 1600..1799, 1800..1929)
-  media: List<Medium>,      // what to draw (default: drawing, painting, print)
-  skipped: List<RecordId>,  // a work to leave out, such as chicago-9
+  seed: u64?,                // repeats a draw (default: a new one)
+  per_student: Count = 1,    // works for each student in each category
+  periods: List<Period>,     // years to draw from (default: 1400..1599, 1600..1799, 1800..1929)
+  media: List<Medium>,       // what to draw (default: drawing, painting, print)
+  skipped: List<RecordId>,   // a work to leave out, such as chicago-9
+  followed: List<cli.File>,  // an earlier draw's folder, whose works aren't dealt again
 }
 
 Options is cli.Cli {
@@ -34,7 +36,8 @@ Options is cli.Cli {
   per_student as "--each N",
   periods as "--period FIRST..LAST",
   media as "--medium",
-  skipped as "--skip WORK"
+  skipped as "--skip WORK",
+  followed as "--after DRAW"
 }
 
 type Count = Int where it >= 1
@@ -49,8 +52,39 @@ table Exit      | code: u8 {
 
 data Failure { exit: Exit, message: Text }
 
+data CannotFollow { folder: Text, problem: Problem }
+
+CannotFollow is Shown {
+  fn text(self) -> Text { "can't follow {@folder}: {@problem.message}" }
+}
+
 // A new seed is short enough to write down.
 const new_seeds = 1_000_000_000
+
+fn read_history(folder: Path) -> List<u8> {
+  io.read("{folder}/history.json") catch e {
+    fail match e.reason {
+      :missing => if (io.exists(folder) catch _ { true }) {
+        Problem.missing
+      } else {
+        Problem.no_folder
+      }
+      :not_folder => Problem.not_folder
+      else => Problem.unreadable
+    }
+  }
+}
+
+fn follow_all(folders: [cli.File]) -> History {
+  var earlier = History.new()
+  for folder in folders {
+    history_file.follow(edit earlier, read_history(folder.path())) catch problem {
+      fail CannotFollow { folder: folder.text(), problem }
+    }
+  }
+
+  earlier
+}
 
 fn make_plan(options: Options, students: Size) -> Plan {
   claim if succeeds {
@@ -69,6 +103,7 @@ fn make_plan(options: Options, students: Size) -> Plan {
     wanted,
     categories: categories.combine(options.periods, options.media),
     skipped: Set.of(options.skipped),
+    history: follow_all(options.followed),
   }
 }
 
@@ -87,7 +122,8 @@ fn save(out: Output, students: [Student], plan: Plan, drawn: Draw) {
     }
   }
 
-  out.add_history(history_file.encode(history_file.entry(plan.seed, students, drawn.hands)))
+  entry = history_file.entry(plan.seed, students, drawn.hands)
+  out.add_history(history_file.encode(entry, plan.history))
   out.finish(report.summary(plan, drawn) + report.who_has_what(students, drawn))
 }
 

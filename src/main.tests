@@ -1002,3 +1002,61 @@ test "a draw saves who was dealt what beside its report" {
         + `"followed":[]}`
   })
 }
+
+fn copy_history(from: Str, to: Str) {
+  write_file("{to}/history.json", text_in(from, "history.json"))
+}
+
+test "the summary names each followed seed once, in numerical order, after any skips" {
+  with_museums([], [], () => {
+    for arguments in ["a --seed 10", "a --seed 18446744073709551615 --after a/draw-10"] {
+      expect run_command("pair {arguments} {early_prints}").exit_code == 1
+    }
+
+    Peers.cleveland = prints("a", 9)
+    for arguments in ["b --seed 10", "b --seed 9 --after b/draw-10"] {
+      expect run_command("pair {arguments} {early_prints}").exit_code == 0
+    }
+
+    run = run_command(
+      "{pair_draw} --after a/draw-18446744073709551615 --after b/draw-9/ --skip chicago-1"
+    )
+    heading = """
+      Seed 1, 2 students
+      Skipping chicago-1
+      After draw-9, draw-10, draw-18446744073709551615
+
+      Prints
+      """
+    expect run.stdout.starts_with(heading)
+    expect text_in("out/draw-1", "report.txt").starts_with(heading)
+  })
+}
+
+test "a draw whose history can't be used is refused, before any call and before OUT is touched" {
+  no_history =
+    "it has no history.json, so it isn't a draw's folder, or was saved before draws kept a history"
+  cut_short = "its history.json is cut short"
+  not_history = "its history.json is damaged, or isn't a draw's history"
+  (folder, path, contents, reason) = each(
+    ("sets/draw-41", "unrelated", "", "there's no such folder"),
+    ("sets/draw-1", "sets/draw-1/report.txt", "Seed 1, 2 students\n", no_history),
+    ("last-week", "last-week/history.json", "", cut_short),
+    ("last-week", "last-week/history.json", `{"dr`, cut_short),
+    ("last-week", "last-week/history.json", "\{}\n", not_history),
+    ("last week", "last week/history.json", "Seed 1, 2 students\n", not_history),
+    ("last-week", "sets/draw-2/report.txt", "Seed 2, 2 students\n", "there's no such folder"),
+    ("last-week", "last-week/history.json/inner", "", "its history.json can't be read"),
+    ("last-week", "last-week", "", "it's a file, and not a draw's folder"),
+  )
+  with_museums(prints("a", 9), [], () => {
+    expect run_command(pair_draw).exit_code == 0
+    write_file(path, contents)
+    (before, since) = (files_in("sets"), checkpoint())
+    run = run_command("pair sets --seed 2 {each("", "--after out/draw-1")} --after '{folder}'")
+    expect run.exit_code == 2 and run.stdout == ""
+    expect run.stderr == "fairdraw: can't follow {folder}: {reason}\n"
+    expect since.outgoing_calls("GET").is_empty() and files_in("sets") == before
+    expect main_host().edit_disk(disk => disk.is_folder("sets")) == path.starts_with("sets/")
+  })
+}

@@ -37,6 +37,10 @@ pub fn summary(plan: Plan, drawn: Draw) -> Text {
     text.add("Skipping {in_order.map(id => "{id}").join(", ")}\n")
   }
 
+  if not plan.history.draws.is_empty() {
+    text.add("After {plan.history.seeds().map(seed => "draw-{seed}").join(", ")}\n")
+  }
+
   text.add("\n")
   for tally in drawn.tallies {
     text.add("{tally.category.title()}: {tally.picked} of {plan.wanted}, ")
