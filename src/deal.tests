@@ -1,8 +1,9 @@
+import ./history { History }
 import ./works { Work }
 
 // Returns picks whose ids count up from 0, with `sizes[c]` of them in category c.
 fn picks_of(sizes: [Int]) -> Picks {
-  var made = Picks.new()
+  var made = Picks.new(History.new())
   for category, size in sizes {
     for _ in 0..size {
       id = made.all.size

@@ -29,6 +29,7 @@ pub data Plan {
 pub table Rejection | reason: Str {
   unclear_terms     | "with unclear reuse terms"
   no_image          | "with no usable image"
+  dealt_before      | "dealt before"
   duplicate         | "already picked"
   other_period      | "outside the period"
   skipped           | "skipped"
@@ -87,7 +88,7 @@ fn Streaks.note(edit self, museum: Museum, rejection: Rejection?) {
       museum,
       message: "{streak_limit} of its works running couldn't be used",
     }
-    some(:duplicate | :other_period | :skipped) => {}
+    some(:dealt_before | :duplicate | :other_period | :skipped) => {}
   }
 }
 
@@ -159,6 +160,7 @@ fn Museums.image_of(self, work: Work) -> List<u8>? {
 
 table rejection_for(refusal: picks.Refusal) -> Rejection {
   :unclear_terms => :unclear_terms
+  :dealt_before  => :dealt_before
   :duplicate     => :duplicate
 }
 
@@ -179,6 +181,8 @@ fn Museums.consider<E>(
       :unclear_terms => work.terms != :public_domain
       :other_period => not was_begun_in(work, category)
       :no_image => service.fetch_jpeg(_, work.image_address) returned none
+      :dealt_before => picks.Picks.refusal(_, work) returned some(:dealt_before)
+        or picks.Picks.offer(_, work, _, _) returned some(:dealt_before)
       :duplicate => picks.Picks.refusal(_, work) returned some(:duplicate)
         or picks.Picks.offer(_, work, _, _) returned some(:duplicate)
     }
@@ -327,7 +331,7 @@ pub fn Museums.draw<E>(self, plan: Plan, keep_image: fn(Str, [u8]) fails E) -> D
     web.Client.get never failed and service.fetch_jpeg never failed
   }
 
-  var accepted = Picks.new(), streaks = Streaks {}, tallies = List<Tally>()
+  var accepted = Picks.new(plan.history), streaks = Streaks {}, tallies = List<Tally>()
   for index, category in plan.categories {
     invariant tallies.size == index
     invariant every at, tally in tallies { deal.share(accepted.all, at) == tally.picked }

@@ -1060,3 +1060,92 @@ test "a draw whose history can't be used is refused, before any call and before 
     expect main_host().edit_disk(disk => disk.is_folder("sets")) == path.starts_with("sets/")
   })
 }
+
+// Draws early prints into out/draw-SEED.
+fn draw_for(roster: Str, seed: u64, options: Str = "") -> scenarios.CommandResult {
+  Peers.images_asked = []
+  run_command("{roster} out --seed {seed} {early_prints} {options}")
+}
+
+// Returns the works in a draw's folder or a student's, such as "chicago-9", in order.
+fn works_in(folder: Str) -> List<Text> {
+  files_in(folder)
+    .filter_map((path, _) => (try path.split('/').last()).strip_suffix(".jpg").map(it => copy it))
+    .sorted()
+}
+
+test "last week's history is enough, wherever it's kept" {
+  with_museums(prints("a", 5), [], () => {
+    expect draw_for("pair", 1).exit_code == 0
+    second = draw_for("pair", 2, "--after out/draw-1")
+    expect second.exit_code == 0 and second.stdout.lines()[1] == "After draw-1"
+    dealt = Set.of(works_in("out"))
+    expect dealt.size == 4
+
+    copy_history("out/draw-2", "last-week")
+    main_host().edit_disk(disk => disk.files.retain((path, _) => not path.starts_with("out/")))
+    third = draw_for("pair", 3, "--after last-week")
+    expect third.exit_code == 1 and Peers.images_asked.size == 1
+    expect third.stdout.starts_with("""
+      Seed 3, 2 students
+      After draw-1, draw-2
+
+      Prints, 1400 to 1599: 1 of 2, drawn from 5 listed (rejected: 4 dealt before)
+
+      """)
+    expect not dealt.has(works_in("out/draw-3")[0])
+  })
+}
+
+test "the other museum's copies of a work that was dealt before are rejected" {
+  with_museums(prints("a", 2), [], () => {
+    expect draw_for("pair", 1).exit_code == 0
+    Peers.chicago = [
+      Item { id: 7, title: "a 0", image: "seven" },
+      Item { id: 8, title: "Eight", image: "a1" },
+      Item { id: 9, title: "Nine", image: "nine" },
+    ]
+    run = draw_for("pair", 2, "--after out/draw-1 --skip cleveland-1")
+    expect run.stdout.starts_with("""
+      Seed 2, 2 students
+      Skipping cleveland-1
+      After draw-1
+
+      Prints, 1400 to 1599: 1 of 2, drawn from 5 listed (rejected: 3 dealt before, 1 skipped)
+
+      """)
+    expect works_in("out/draw-2") == ["chicago-9"] and Peers.images_asked.sorted() == ["a1", "nine"]
+  })
+}
+
+test "works that were dealt before don't count toward the fifty" {
+  with_museums(prints("a", 60), [], () => {
+    expect draw_for("pair", 1, "--each 30").exit_code == 0
+    run = draw_for("pair", 2, "--after out/draw-1")
+    expect run.exit_code == 1
+    expect run.stdout.contains("0 of 2, drawn from 60 listed (rejected: 60 dealt before)")
+  })
+}
+
+test "works that were dealt before don't reset the fifty" {
+  (lost, exit_code) = each((49, 1), (50, 3))
+  with_museums(prints("b", 20, first_id: 100), [], () => {
+    expect draw_for("pair", 1, "--each 10").exit_code == 0
+    Peers.cleveland += lost_prints(lost)
+    expect draw_for("pair", 2, "--after out/draw-1").exit_code == exit_code
+  })
+}
+
+test "followed draws may share works, and their skips aren't handed on" {
+  with_museums(prints("a", 3), [], () => {
+    for seed in [u64(10), 9] {
+      expect draw_for("pair", seed, "--skip cleveland-3").exit_code == 0
+      expect works_in("out/draw-{seed}") == ["cleveland-1", "cleveland-2"]
+    }
+
+    run = draw_for("pair", 11, "--after out/draw-10 --after out/draw-9")
+    expect run.stdout.lines()[1] == "After draw-9, draw-10"
+    expect run.stdout.contains("1 of 2, drawn from 3 listed (rejected: 2 dealt before)")
+    expect works_in("out/draw-11") == ["cleveland-3"]
+  })
+}

@@ -1,5 +1,6 @@
 // The works that have been accepted for the class. Whatever the draw proposes, only a reusable work
-// that duplicates no earlier pick gets in.
+// that duplicates no earlier pick, and nothing in the history, gets in.
+import ./history { History }
 import ./works { Museum, Work }
 
 pub data Pick {
@@ -16,6 +17,7 @@ pub spec fn is_same_work(a: Pick, b: Pick) -> Bool {
 }
 
 pub type Picks {
+  pub readonly history: History,
   pub readonly all: List<Pick> = [],
   ids: Set<(Museum, Int)> = Set(),
   names: Set<Text> = Set(),
@@ -46,12 +48,12 @@ pub type Picks {
     any pick in @all { pick.image_hash == hash }
   }
 
-pub type Refusal = unclear_terms | duplicate
+pub type Refusal = unclear_terms | dealt_before | duplicate
 
-pub fn Picks.new() -> Picks {
+pub fn Picks.new(take history: History) -> Picks {
   claim result.all.is_empty()
 
-  Picks {}
+  Picks { history }
 }
 
 // Says why a work can't be picked, as far as that's known without fetching its image.
@@ -69,6 +71,8 @@ pub fn Picks.refusal(self, work: Work) -> Refusal? {
 
 fn Picks.refusal_by_name(self, work: Work, name: Text?) -> Refusal? {
   if work.terms != :public_domain { return :unclear_terms }
+  if @history.records.has(work.record_id()) { return :dealt_before }
+  if name is some(known) and @history.names.has(known) { return :dealt_before }
   if @ids.has((work.museum, work.id)) { return :duplicate }
   if name is some(known) and @names.has(known) { return :duplicate }
   none
@@ -95,6 +99,7 @@ pub fn Picks.offer(edit self, take work: Work, take image_hash: Text, category: 
 
   name = work.name()
   if @refusal_by_name(work, name) is some(refusal) { return refusal }
+  if @history.image_hashes.has(image_hash) { return :dealt_before }
   if @image_hashes.has(image_hash) { return :duplicate }
 
   @ids.add((work.museum, work.id))

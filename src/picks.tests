@@ -1,3 +1,5 @@
+import ./history { Dealt, PastDraw }
+
 fn melencolia() -> Work {
   Work {
     museum: :cleveland,
@@ -9,7 +11,7 @@ fn melencolia() -> Work {
 }
 
 fn after_melencolia(work: Work, image_hash: Str) -> Refusal? {
-  var picks = Picks.new()
+  var picks = Picks.new(History.new())
   expect picks.offer(melencolia(), "aa", 0) is none
   refusal = picks.offer(work, image_hash, 1)
   expect picks.all.size == if refusal is none { 2 } else { 1 }
@@ -34,7 +36,7 @@ test "another museum may use the same id, and another artist the same title" {
 }
 
 test "two portraits by unidentified photographers are two works" {
-  var picks = Picks.new()
+  var picks = Picks.new(History.new())
   for id in 0..2 {
     work = Work { ..melencolia(), id, artist: "Unidentified Photographer", title: "Portrait" }
     expect picks.offer(work, "{id}", 0) is none
@@ -42,9 +44,42 @@ test "two portraits by unidentified photographers are two works" {
 }
 
 test "works with no name aren't duplicates of each other" {
-  var picks = Picks.new()
+  var picks = Picks.new(History.new())
   for id in 0..3 {
     work = Work { ..melencolia(), id, title: "Untitled" }
     expect picks.offer(work, "{id}", 0) is none
   }
+}
+
+fn following_melencolia() -> Picks {
+  dealt = Dealt {
+    student: "Ann",
+    museum: :cleveland,
+    id: 1,
+    artist: "ALBRECHT DURER (German)",
+    title: "Melencolia I",
+    image_hash: "aa",
+  }
+
+  var earlier = History.new()
+  earlier.add(PastDraw { seed: 1, works: [dealt] })
+  Picks.new(earlier)
+}
+
+test "an earlier draw's record or name is known without the image, unless its terms are unclear" {
+  picks = following_melencolia()
+  expect picks.refusal(Work { ..melencolia(), title: "Renamed" }) == :dealt_before
+  expect picks.refusal(Work { ..melencolia(), museum: :chicago, id: 9 }) == :dealt_before
+  expect picks.refusal(Work { ..melencolia(), terms: :unclear }) == :unclear_terms
+  expect picks.refusal(Work { ..melencolia(), museum: :chicago, title: "Adam" }) is none
+}
+
+test "dealt before comes just before already picked, first without the image and then with it" {
+  var picks = following_melencolia()
+  adam = Work { ..melencolia(), id: 2, title: "Adam" }
+  expect picks.offer(adam, "aa", 0) == :dealt_before
+  expect picks.offer(adam, "bb", 0) is none
+  expect picks.offer(Work { ..adam, id: 1 }, "bb", 0) == :dealt_before
+  expect picks.offer(Work { ..melencolia(), id: 2 }, "bb", 0) == :dealt_before
+  expect picks.offer(Work { ..adam, id: 3 }, "aa", 0) == :duplicate
 }
