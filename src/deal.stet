@@ -1,13 +1,14 @@
 // Deals the picks round the class like cards. Each category goes on from the seat where the last
 // one stopped, so the same students don't come up short every time.
 import ./picks { Pick, Picks, is_same_work }
+import ./turns
 
 pub spec fn share(hand: [Pick], category: Int) -> Int {
   hand.count(pick => pick.category == category)
 }
 
-spec fn is_ahead(seat: Int, pointer: Int) -> Int {
-  if seat < pointer { 1 } else { 0 }
+spec fn is_ahead(turn: Int, pointer: Int) -> Int {
+  if turn < pointer { 1 } else { 0 }
 }
 
 // How many works of the category the class has in all.
@@ -51,10 +52,10 @@ pub spec fn has_even_sizes(hands: [List<Pick>]) -> Bool {
   }
 }
 
-// Returns a hand for each student, and gives the first pick to `first_seat`.
-pub fn deal(picks: Picks, students: Size, first_seat: Size) -> List<List<Pick>> {
-  require first_seat < students
-  claim result.size == students
+// Returns a hand for each seat, and goes round them in this order.
+pub fn deal(picks: Picks, order: [Size]) -> List<List<Pick>> {
+  proved require order.size > 0 and turns.has_each_seat_once(order)
+  claim result.size == order.size
   claim all_reusable(result) and all_distinct(result)
   claim has_even_shares(result) and has_even_sizes(result)
 
@@ -65,15 +66,16 @@ pub fn deal(picks: Picks, students: Size, first_seat: Size) -> List<List<Pick>> 
     every pick in hand { picks.all.has(pick) }
   }
 
-  var hands = List.filled(students, List<Pick>()), seat = first_seat
+  students = order.size
+  var hands = List.filled(students, List<Pick>()), turn = 0
 
   // The proof counts laps of the class, and notes where the current category began.
   spec var laps = 0
   spec var current = 0
   spec var start_laps = 0
-  spec var start_seat = first_seat
+  spec var start_turn = 0
   for at, pick in picks.all {
-    invariant hands.size == students and 0 <= seat < students
+    invariant hands.size == students and 0 <= turn < students
     invariant hands.sum(hand => hand.size) == at
     invariant every category: Int {
       class_share(hands, category) == share(picks.all[..at], category)
@@ -86,13 +88,11 @@ pub fn deal(picks: Picks, students: Size, first_seat: Size) -> List<List<Pick>> 
     invariant all_distinct(hands) and has_even_shares(hands)
 
     // Whoever the deal has passed on this lap has one more, overall and in the current category.
-    invariant every s in 0..students {
-      hands[s].size == laps + is_ahead(s, seat) - is_ahead(s, first_seat)
-    }
-
+    invariant every t in 0..students { hands[order[t]].size == laps + is_ahead(t, turn) }
     invariant current == if at == 0 { 0 } else { picks.all[at - 1].category }
-    invariant every s in 0..students {
-      share(hands[s], current) == laps - start_laps + is_ahead(s, seat) - is_ahead(s, start_seat)
+    invariant every t in 0..students {
+      share(hands[order[t]], current)
+        == laps - start_laps + is_ahead(t, turn) - is_ahead(t, start_turn)
     }
 
     invariant every category: Int {
@@ -102,11 +102,11 @@ pub fn deal(picks: Picks, students: Size, first_seat: Size) -> List<List<Pick>> 
     }
 
     spec start_laps = if pick.category == current { start_laps } else { laps }
-    spec start_seat = if pick.category == current { start_seat } else { seat }
+    spec start_turn = if pick.category == current { start_turn } else { turn }
     spec current = pick.category
-    spec laps += if seat + 1 == students { 1 } else { 0 }
-    hands[seat].push(pick)
-    seat = if seat + 1 == students { 0 } else { seat + 1 }
+    spec laps += if turn + 1 == students { 1 } else { 0 }
+    hands[order[turn]].push(pick)
+    turn = if turn + 1 == students { 0 } else { turn + 1 }
   }
 
   hands

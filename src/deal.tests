@@ -18,13 +18,13 @@ fn picks_of(sizes: [Int]) -> Picks {
 fn ids(hands: [List<Pick>]) -> Text { "{hands.map(hand => hand.map(pick => pick.work.id))}" }
 
 test "a full category gives everyone the same share" {
-  expect ids(deal(picks_of([6]), 3, 0)) == "[[0, 3], [1, 4], [2, 5]]"
+  expect ids(deal(picks_of([6]), [0, 1, 2])) == "[[0, 3], [1, 4], [2, 5]]"
 }
 
 test "whoever missed out on one short category is first in the next" {
-  expect ids(deal(picks_of([2, 0, 2]), 3, 1)) == "[[2], [0, 3], [1]]"
+  expect ids(deal(picks_of([2, 0, 2]), [1, 2, 0])) == "[[2], [0, 3], [1]]"
 }
 
 test "with no picks, everyone has an empty hand" {
-  expect ids(deal(picks_of([]), 2, 1)) == "[[], []]"
+  expect ids(deal(picks_of([]), [1, 0])) == "[[], []]"
 }

@@ -11,7 +11,9 @@ import ./deal
 import ./history { History }
 import ./picks { Pick, Picks }
 import ./positions { Positions }
+import ./roster { Student }
 import ./service
+import ./turns
 import ./works { Museum, RecordId, Work }
 
 pub data Museums { cleveland: cleveland.Service, chicago: chicago.Service }
@@ -19,12 +21,12 @@ pub data Museums { cleveland: cleveland.Service, chicago: chicago.Service }
 // `wanted` is the number of works in each category, for the whole class.
 pub data Plan {
   seed: u64,
-  students: Size,
+  students: List<Student>,
   wanted: Size,
   categories: List<Category>,
   skipped: Set<RecordId>,
   history: History,
-} where students > 0
+} where students.size > 0
 
 pub table Rejection | reason: Str {
   unclear_terms     | "with unclear reuse terms"
@@ -305,7 +307,7 @@ spec fn is_filled_or_used_up(tally: Tally, plan: Plan, index: Int) -> Bool {
 // which of two duplicates is kept mustn't depend on which reply comes first.
 pub fn Museums.draw<E>(self, plan: Plan, keep_image: fn(Str, [u8]) fails E) -> Draw {
   claim if succeeds {
-    result.hands.size == plan.students and result.tallies.size == plan.categories.size
+    result.hands.size == plan.students.size and result.tallies.size == plan.categories.size
   }
 
   claim if succeeds {
@@ -348,5 +350,6 @@ pub fn Museums.draw<E>(self, plan: Plan, keep_image: fn(Str, [u8]) fails E) -> D
   }
 
   var rng = random.stream(plan.seed, 0)
-  Draw { hands: deal.deal(accepted, plan.students, rng.below(plan.students)), tallies }
+  had = plan.students.map(student => plan.history.works_had(student.name))
+  Draw { hands: deal.deal(accepted, turns.order(had, edit rng)), tallies }
 }

@@ -1,5 +1,6 @@
 // Who was dealt what in earlier draws.
 import json { Json }
+import ./roster
 import ./works { Museum, RecordId }
 
 // The names are kept as they were given, so that a saved history survives a change in how they're
@@ -26,6 +27,7 @@ pub type History {
   pub readonly records: Set<RecordId> = Set(),
   pub readonly names: Set<Text> = Set(),
   pub readonly image_hashes: Set<Text> = Set(),
+  by_student: Map<Text, Set<RecordId>> = Map(),
 }
 
 pub fn History.new() -> History { History {} }
@@ -37,9 +39,15 @@ pub fn History.add(edit self, take draw: PastDraw) {
     @records.add(dealt.record_id())
     @image_hashes.add(dealt.image_hash)
     if dealt.name() is some(name) { @names.add(name) }
+    @by_student.get_or_insert(roster.key(dealt.student), Set()).add(dealt.record_id())
   }
 
   @draws.add(draw)
+}
+
+// A work counts once, however many of the draws gave it to this student.
+pub fn History.works_had(self, student: Str) -> Size {
+  @by_student.get(roster.key(student))?.size else 0
 }
 
 pub fn History.seeds(self) -> List<u64> { Set.of(@draws.map(draw => draw.seed)).keys().sorted() }

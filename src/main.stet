@@ -86,9 +86,9 @@ fn follow_all(folders: [cli.File]) -> History {
   earlier
 }
 
-fn make_plan(options: Options, students: Size) -> Plan {
+fn make_plan(options: Options, students: [Student]) -> Plan {
   claim if succeeds {
-    result.students == students and result.wanted == options.per_student * students
+    result.students == students and result.wanted == options.per_student * students.size
   }
 
   claim if succeeds {
@@ -96,7 +96,7 @@ fn make_plan(options: Options, students: Size) -> Plan {
   }
 
   wanted =
-    Size.of(i128(options.per_student) * students) else fail error.other("--each is too large")
+    Size.of(i128(options.per_student) * students.size) else fail error.other("--each is too large")
   Plan {
     seed: options.seed else u64(Random.below(new_seeds)),
     students,
@@ -107,34 +107,34 @@ fn make_plan(options: Options, students: Size) -> Plan {
   }
 }
 
-fn save(out: Output, students: [Student], plan: Plan, drawn: Draw) {
+fn save(out: Output, plan: Plan, drawn: Draw) {
   // A draw isn't published if a page, an image or its history couldn't be put in its folder.
   claim before output.Output.finish(_, _) { io.save never failed and io.rename_new never failed }
 
   for seat, hand in drawn.hands {
-    student = students[seat]
+    student = plan.students[seat]
     out.add_student(
       student.folder,
-      sheet.page(student.name, hand, plan.categories, plan.wanted / plan.students),
+      sheet.page(student.name, hand, plan.categories, plan.wanted / plan.students.size),
     )
     for pick in hand {
       out.give_image(pick.image_hash, student.folder, sheet.image_name(pick))
     }
   }
 
-  entry = history_file.entry(plan.seed, students, drawn.hands)
+  entry = history_file.entry(plan.seed, plan.students, drawn.hands)
   out.add_history(history_file.encode(entry, plan.history))
-  out.finish(report.summary(plan, drawn) + report.who_has_what(students, drawn))
+  out.finish(report.summary(plan, drawn) + report.who_has_what(plan.students, drawn))
 }
 
 fn run(options: Options) -> Exit {
   // Exit codes 0 and 1 mean that the draw was published.
   claim if succeeds { output.Output.finish returned _ }
 
-  (students, plan, museums) = {
+  (plan, museums) = {
     students = roster.parse(io.read_text(options.roster.path()))
     museums = Museums { cleveland: cleveland.configured(), chicago: chicago.configured() }
-    (students, make_plan(options, students.size), museums)
+    (make_plan(options, students), museums)
   } catch e {
     fail Failure { exit: :bad_input, message: "{e}" }
   }
@@ -150,7 +150,7 @@ fn run(options: Options) -> Exit {
       museums.draw(plan, (hash, image) => out.hold_image(hash, image))
     }
 
-    save(out, students, plan, drawn)
+    save(out, plan, drawn)
     drawn
   } catch e {
     out.discard()

@@ -1149,3 +1149,38 @@ test "followed draws may share works, and their skips aren't handed on" {
     expect works_in("out/draw-11") == ["cleveland-3"]
   })
 }
+
+test "those who had nothing get the next works, wherever they now are in the roster" (
+  first: u64,
+  second: u64,
+) {
+  with_museums(prints("a", 1), [], () => {
+    expect draw_for("class", first).exit_code == 1
+    Peers.cleveland = prints("a", 2) + [Item { id: 3, title: "Owl", kind: "Drawing", image: "owl" }]
+    write_file("class", "CY\nann\nBo\n")
+    options = "{early_prints} --medium drawing --after out/draw-{first}"
+    expect run_command("class next --seed {second} {options}").exit_code == 1
+    for (was, is_now) in [("01-ann", "02-ann"), ("02-bo", "03-bo"), ("03-cy", "01-cy")] {
+      expect works_in("out/draw-{first}/{was}").size + works_in("next/draw-{second}/{is_now}").size
+        == 1
+    }
+  })
+}
+
+test "a late student is drawn for alone, and the others stay in the history" (seed: u64) {
+  with_museums(prints("a", 6), [], () => {
+    expect draw_for("pair", 1, "--each 2").exit_code == 0
+    first = files_in("out/draw-1")
+    write_file("late", "Cy\n")
+    expect draw_for("late", 2, "--after out/draw-1").exit_code == 0
+    expect files_in("out/draw-1") == first and Set.of(works_in("out")).size == 5
+
+    options = "--seed {seed} {early_prints} --after out/draw-2"
+    expect run_command("class next {options}").exit_code == 1
+    expect Set.of(works_in("out") + works_in("next/draw-{seed}/03-cy")).size == 6
+
+    copy_history("out/draw-2", "spare")
+    expect run_command("class again {options} --after out/draw-1 --after spare").exit_code == 1
+    expect files_in("again") == files_in("next")
+  })
+}

@@ -11,10 +11,12 @@ pub fn unfilled(plan: Plan, drawn: Draw) -> List<Tally> {
   }
 
   // No student goes short without the teacher being told.
-  claim if drawn.hands.size == plan.students {
+  claim if drawn.hands.size == plan.students.size {
     every index, tally in drawn.tallies {
       every seat in 0..drawn.hands.size {
-        if deal.share(drawn.hands[seat], index) < plan.wanted / plan.students { result.has(tally) }
+        if deal.share(drawn.hands[seat], index) < plan.wanted / plan.students.size {
+          result.has(tally)
+        }
       }
     }
   }
@@ -31,7 +33,7 @@ pub fn unfilled(plan: Plan, drawn: Draw) -> List<Tally> {
 }
 
 pub fn summary(plan: Plan, drawn: Draw) -> Text {
-  var text = "Seed {plan.seed}, {plan.students.with_noun("student", "students")}\n"
+  var text = "Seed {plan.seed}, {plan.students.size.with_noun("student", "students")}\n"
   if not plan.skipped.is_empty() {
     in_order = plan.skipped.keys().sorted_by(id => (id.museum.name, id.number))
     text.add("Skipping {in_order.map(id => "{id}").join(", ")}\n")

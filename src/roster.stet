@@ -15,6 +15,9 @@ pub Problem is Shown {
   }
 }
 
+// Two names are one student's if they have the same key, in one roster or from draw to draw.
+pub fn key(name: Str) -> Text { unicode.name_key(name) }
+
 pub fn parse(text: Str) -> List<Student> {
   claim if succeeds { not result.is_empty() }
 
@@ -22,7 +25,7 @@ pub fn parse(text: Str) -> List<Student> {
   for index, line in text.replace("\r\n", "\n").replace("\r", "\n").lines() {
     name = unicode.trim_where(line, char => char.is_space() or unicode.is_default_ignorable(char))
     if name.is_empty() { continue }
-    if not seen.add(unicode.name_key(name)) { fail Problem.repeated(index + 1) }
+    if not seen.add(key(name)) { fail Problem.repeated(index + 1) }
     students.push(Student { name, folder: folder_name(students.size + 1, name) })
   }
 

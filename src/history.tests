@@ -1,0 +1,14 @@
+fn given(student: Str, id: Int) -> Dealt {
+  Dealt { student, museum: :cleveland, id, artist: "Dürer", title: "Hare", image_hash: "aa" }
+}
+
+test "a student's works are counted by record, under any spelling that a roster calls a repeat" {
+  var earlier = History.new()
+  earlier.add(PastDraw { seed: 1, works: [given("José", 1), given("Bo", 2)] })
+  changed = Dealt { ..given("JOSE\u{301}", 1), title: "Rabbit", image_hash: "bb" }
+  earlier.add(PastDraw { seed: 1, works: [changed, given("josé", 2)] })
+  expect ["JOSÉ", "Jose", "bo", "Cy"].map(name => earlier.works_had(name)) == [2, 0, 1, 0]
+
+  // Both forms of the record that changed are still known.
+  expect earlier.names.size == 2 and earlier.image_hashes.size == 2
+}
