@@ -451,32 +451,37 @@ fn check_folder(folder: Str, student: Str, hand: [Card], request: Request) {
   expect page.contains("<footer>\n{notes}<p>The museums offer")
 }
 
-// Runs the request, whose categories are given by `options`, and compares all that it leaves.
+// Runs the request, whose categories are given by `options`, and compares all that it leaves in
+// `out`. Returns the hands, or none if the draw stopped.
+fn run_against_plain(out: Str, request: Request, options: Str) -> List<List<Card>>? {
+  write_file("class", request.students.join("\n"))
+  run = run_command("class {out} --seed {request.seed} --each {request.per_student} {options}")
+  expected = plain_draw.draw(Peers.cleveland, Peers.chicago, request) catch stop {
+    check_stopped(run, if stop.museum == "chicago" { chicago_title } else { cleveland_title }, out)
+    expect run.stderr.contains(stop.reason)
+    return none
+  }
+
+  saved = "{out}/draw-{request.seed}"
+  expect run.stdout == "{expected.summary}\nThe sets are in {saved}\n"
+  expect run.exit_code == if expected.is_short { 1 } else { 0 }
+  expect text_in(saved, "report.txt") == expected.report
+  expect files_in(out).size == 2 + expected.hands.sum(hand => hand.size + 1)
+  for seat, student in request.students {
+    folder = "{saved}/0{seat + 1}-{student.lower_ascii()}"
+    check_folder(folder, student, expected.hands[seat], request)
+  }
+
+  expected.hands
+}
+
 fn check_against_plain(
   in_cleveland: List<Item>,
   in_chicago: List<Item>,
   request: Request,
   options: Str,
 ) {
-  with_museums(in_cleveland, in_chicago, () => {
-    write_file("class", request.students.join("\n"))
-    run = run_command("class out --seed {request.seed} --each {request.per_student} {options}")
-    expected = plain_draw.draw(in_cleveland, in_chicago, request) catch stop {
-      check_stopped(run, if stop.museum == "chicago" { chicago_title } else { cleveland_title })
-      expect run.stderr.contains(stop.reason)
-      return
-    }
-
-    saved = "out/draw-{request.seed}"
-    expect run.stdout == "{expected.summary}\nThe sets are in {saved}\n"
-    expect run.exit_code == if expected.is_short { 1 } else { 0 }
-    expect text_in(saved, "report.txt") == expected.report
-    expect files_in("out").size == 2 + expected.hands.sum(hand => hand.size + 1)
-    for seat, student in request.students {
-      folder = "{saved}/0{seat + 1}-{student.lower_ascii()}"
-      check_folder(folder, student, expected.hands[seat], request)
-    }
-  })
+  with_museums(in_cleveland, in_chicago, () => { _ = run_against_plain("out", request, options) })
 }
 
 // Returns works that are often flawed, at the edge of a period, or copies of one another.
@@ -656,8 +661,8 @@ const pair_draw = "pair out --seed 1 {early_prints}"
 const cleveland_title = "The Cleveland Museum of Art"
 const chicago_title = "The Art Institute of Chicago"
 
-fn check_stopped(run: scenarios.CommandResult, museum: Str) {
-  expect run.exit_code == 3 and run.stdout == "" and files_in("out").is_empty()
+fn check_stopped(run: scenarios.CommandResult, museum: Str, out: Str = "out") {
+  expect run.exit_code == 3 and run.stdout == "" and files_in(out).is_empty()
   expect run.stderr.contains("fairdraw: {museum}: ")
 }
 
@@ -1182,5 +1187,118 @@ test "a late student is drawn for alone, and the others stay in the history" (se
     copy_history("out/draw-2", "spare")
     expect run_command("class again {options} --after out/draw-1 --after spare").exit_code == 1
     expect files_in("again") == files_in("next")
+  })
+}
+
+fn some_students(edit rng: random.Rng) -> List<Text> {
+  var names: List<Text> = ["Di", "Ann", "Cy", "Bo"]
+  rng.shuffle(edit names)
+  names.truncate(1 + rng.below(4))
+  if rng.below(2) == 0 { names.map(name => name.upper_ascii()) } else { names }
+}
+
+test "draws that follow any others, for any rosters and categories, are plain draws" (world: Int) {
+  set_time_limit(120s)
+  var rng = random.new(world)
+  var weeks = List<Request>()  // Each one's earlier draws include itself.
+  with_museums([], [], () => {
+    for week in 0..4 {
+      // The records keep their numbers, but may get other titles and images.
+      if week == 0 or rng.below(4) == 0 {
+        Peers.cleveland = jumble(edit rng, 20)
+        Peers.chicago = jumble(edit rng, 20)
+      }
+
+      shelves = four_shelves[2 * rng.below(2)..][..2]
+      students = some_students(edit rng)
+      var request = Request {
+        seed: u64(8 + rng.below(4)),
+        students,
+        per_student: 1 + rng.below(2),
+        shelves,
+      }
+
+      var options = "--medium drawing --medium print --period {shelves[0].first}..{shelves[0].last}"
+      for _ in 0..rng.below(week + 1) {
+        at = rng.below(week)
+        request.earlier_seeds += weeks[at].earlier_seeds
+        request.earlier_cards += weeks[at].earlier_cards
+        options.add(" --after week{at}/draw-{weeks[at].seed}")
+      }
+
+      hands = run_against_plain("week{week}", request, options) else panic("too few works to stop")
+      request.earlier_seeds.push(request.seed)
+      for seat, hand in hands {
+        for card in hand { request.earlier_cards.push((students[seat], card)) }
+      }
+
+      weeks.push(request)
+    }
+  })
+}
+
+// How many prints and drawings the museum gains before each week's draw.
+type Gains = List<(Few, Few)> where it.size <= 6
+
+test "through a term of shortages, no work repeats and no student falls two behind" (
+  gains: Gains,
+  world: Int,
+) {
+  set_time_limit(120s)
+  var rng = random.new(world), totals = [0, 0, 0], after = "", dealt = Set<Text>()
+  with_museums([], [], () => {
+    for week, (new_prints, new_drawings) in gains {
+      drawings =
+        prints("d{week}-", new_drawings, 10 * week + 5).map(it => Item { ..it, kind: "Drawing" })
+      Peers.cleveland += prints("p{week}-", new_prints, 10 * week) + drawings
+      seed = u64(10 * rng.below(1000) + week)
+      expect draw_for("class", seed, "--medium drawing {after}").exit_code <= 1
+      after = "--after out/draw-{seed}"
+
+      hands = student_folders.map(folder => images_of("out/draw-{seed}", folder))
+      for seat, hand in hands {
+        totals[seat] += hand.size
+        for image in hand { expect dealt.add(image) }
+      }
+
+      expect totals.all(a => totals.all(b => a <= b + 1))
+      for kind in ["d", "p"] {
+        shares = hands.map(hand => hand.count(image => image.starts_with(kind)))
+        expect shares.all(a => shares.all(b => a <= b + 1))
+      }
+    }
+  })
+}
+
+test "whatever fails, a draw never loses its history or changes the one that it follows" {
+  with_museums(prints("a", 3), [], () => {
+    expect run_command("pair last --seed 1 {early_prints}").exit_code == 0
+    earlier = files_in("last")
+    options = "--seed 2 {early_prints} --after last/draw-1"
+    expect run_command("pair calm {options}").exit_code == 1
+
+    run = simulate(() => run_command("pair out {options}"))
+    scenarios.power_loss()
+    expect files_in("last") == earlier
+    if files_in("out/draw-2").is_empty() {
+      expect run.exit_code is 2 | 3 | 4 | 137 | 143
+    } else {
+      expect files_in("out/draw-2") == files_in("calm/draw-2")
+    }
+  })
+}
+
+test "two runs can follow one draw at once, even while one saves beside it" {
+  with_museums(prints("a", 9), [], () => {
+    expect draw_for("pair", 1).exit_code == 0
+    runs = simulate(only: [], () => {
+      tasks.map(
+        ["out", "other"],
+        out => run_command("pair {out} --seed 2 {early_prints} --after out/draw-1"),
+      )
+    })
+
+    expect runs.all(run => run.exit_code == 0)
+      and files_in("out/draw-2") == files_in("other/draw-2")
   })
 }

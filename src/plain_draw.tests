@@ -14,6 +14,8 @@ pub data Request {
   per_student: Int,
   shelves: List<Shelf>,
   skips: List<(Text, Int)> = [],
+  earlier_seeds: List<u64> = [],           // of all the draws that it follows, with any repeats
+  earlier_cards: List<(Text, Card)> = [],  // what those dealt, and to whom
 }
 
 pub data Card { museum: Text, item: Item, shelf: Shelf }
@@ -61,6 +63,7 @@ fn is_copy(a: Card, b: Card) -> Bool {
 
 const unclear = "with unclear reuse terms"
 const no_image = "with no usable image"
+const dealt_before = "dealt before"
 const duplicate = "already picked"
 const outside = "outside the period"
 const skipped = "skipped"
@@ -69,9 +72,11 @@ fn rejection(card: Card, deck: [Card], request: Request) -> Text? {
   item = card.item
   if request.skips.has((card.museum, item.id)) { return skipped }
   if not item.is_free or item.notice is not none { return unclear }
+  if request.earlier_cards.any(((_, past)) => is_copy(past, card)) { return dealt_before }
   if deck.any(earlier => is_copy(earlier, card)) { return duplicate }
   if item.year < card.shelf.first or item.year > card.shelf.last { return outside }
   if item.image is none or item.image == "gone" { return no_image }
+  if request.earlier_cards.any(((_, past)) => past.item.image == item.image) { return dealt_before }
   if deck.any(earlier => earlier.item.image == item.image) { return duplicate }
   none
 }
@@ -92,11 +97,33 @@ fn unusable_since_last_pick(history: History, museum: Str) -> Int {
 
 fn counted(rejected: [Text]) -> Text {
   var counts = List<Text>()
-  for reason in [unclear, no_image, duplicate, outside, skipped] {
+  for reason in [unclear, no_image, dealt_before, duplicate, outside, skipped] {
     if rejected.has(reason) { counts.push("{rejected.count(it => it == reason)} {reason}") }
   }
 
   if counts.is_empty() { "" } else { " (rejected: {counts.join(", ")})" }
+}
+
+fn works_had(student: Str, request: Request) -> Int {
+  own = request.earlier_cards.filter(((name, _)) => name.lower_ascii() == student.lower_ascii())
+  Set.of(own.map(((_, card)) => "{card.museum} {card.item.id}")).size
+}
+
+// Returns the seats of those who have had no works, then of those who have had one, and so on.
+fn line_up(request: Request) -> List<Int> {
+  var queue = List<Int>(), rng = random.stream(request.seed, 0)
+  for count in 0..=request.earlier_cards.size {
+    var tied = List<Int>()
+    for seat, student in request.students {
+      if works_had(student, request) == count { tied.push(seat) }
+    }
+
+    if tied.is_empty() { continue }
+    first = rng.below(tied.size)
+    queue += tied[first..] + tied[..first]
+  }
+
+  queue
 }
 
 pub fn draw(in_cleveland: [Item], in_chicago: [Item], request: Request) -> Outcome {
@@ -106,6 +133,10 @@ pub fn draw(in_cleveland: [Item], in_chicago: [Item], request: Request) -> Outco
   var summary = "Seed {request.seed}, {seats} student{if seats == 1 { "" } else { "s" }}"
   for at, (museum, number) in Set.of(request.skips).keys().sorted() {
     summary.add("{if at == 0 { "\nSkipping" } else { "," }} {museum}-{number}")
+  }
+
+  for at, seed in Set.of(request.earlier_seeds).keys().sorted() {
+    summary.add("{if at == 0 { "\nAfter" } else { "," }} draw-{seed}")
   }
 
   summary.add("\n\n")
@@ -146,9 +177,9 @@ pub fn draw(in_cleveland: [Item], in_chicago: [Item], request: Request) -> Outco
   is_short = not shortages.is_empty()
   summary.add(if is_short { "\nUnfilled:\n{shortages}" } else { "\nEvery category is filled.\n" })
 
-  var hands = List.filled(seats, List<Card>()), rng = random.stream(request.seed, 0)
-  first_seat = rng.below(seats)
-  for at, card in deck { hands[(first_seat + at) % seats].push(card) }
+  var hands = List.filled(seats, List<Card>())
+  queue = line_up(request)
+  for at, card in deck { hands[queue[at % seats]].push(card) }
 
   var report = copy summary
   for seat, hand in hands {

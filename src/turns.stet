@@ -13,7 +13,7 @@ pub spec fn has_each_seat_once(order: [Size]) -> Bool {
 pub fn order(had: [Size], edit rng: random.Rng) -> List<Size> {
   claim result.size == had.size and has_each_seat_once(result)
 
-  seats = List.filled_by(had.size, seat => Size(seat))
+  seats = List.filled_by(had.size, seat => Size(seat)).sorted_by(seat => had[seat])
   var starts = Map<Size, Size>()
   for count, tied in seats.group_by(seat => had[seat]) {
     starts[count] = tied[rng.below(tied.size)]
