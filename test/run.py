@@ -7,6 +7,7 @@ import http.server
 import json
 import os
 import pathlib
+import resource
 import subprocess
 import threading
 import urllib.parse
@@ -82,8 +83,8 @@ settings = {
 }
 
 
-def run(out, *options):
-    command = [os.environ["PROGRAM"], "class.txt", out, "--seed", "42", *options]
+def run(out, *options, seed=42):
+    command = [os.environ["PROGRAM"], "class.txt", out, "--seed", str(seed), *options]
     return subprocess.run(command, env={**os.environ, **settings}, capture_output=True, text=True)
 
 
@@ -126,3 +127,31 @@ assert stopped.stderr.splitlines()[2:] == [
     f"fairdraw: The Cleveland Museum of Art: the image of work {work.split('-')[1]}: it's too large"
     f" (the limit is 16 MB). Try again, and add --skip {work} if it keeps failing."
 ], stopped.stderr
+
+# A class of 30 draws for a year. The seeds repeat, so the later weeks begin with works that were
+# dealt before.
+image_size = 100
+pathlib.Path("class.txt").write_text("".join(f"Student {n}\n" for n in range(30)))
+weeks = []
+for week in range(40):
+    seed = 42 + week % 20
+    finished = run(f"year/{week}", *weeks[-1:], seed=seed)
+    assert finished.returncode == 0, finished.stderr
+    weeks.append(f"--after=year/{week}/draw-{seed}")
+dealt = {path.name for path in pathlib.Path("year").rglob("*.jpg")}
+assert len(dealt) == 40 * 30 * 9
+
+
+def timed_draw(out, *options):
+    """Counts the tool's own processor time, which a busy machine changes least."""
+    start = resource.getrusage(resource.RUSAGE_CHILDREN).ru_utime
+    files = draw(30, out, *options)
+    return files, resource.getrusage(resource.RUSAGE_CHILDREN).ru_utime - start
+
+
+_, alone = timed_draw("alone")
+files, after_last = timed_draw("after-last", weeks[-1])
+same_files, after_all = timed_draw("after-all", *reversed(weeks))
+print(f"alone {alone:.2f} s, after the last week {after_last:.2f} s, after all 40 {after_all:.2f} s")
+assert files == same_files and not dealt & {path.name for path in files}
+assert after_last - alone < 1
