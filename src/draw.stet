@@ -262,6 +262,7 @@ fn Museums.fill<E>(
 
   // It adds only works of this category, and leaves the earlier picks alone.
   claim if succeeds { result.category == plan.categories[index] }
+  claim identical(accepted.history, (old accepted).history)
   claim if succeeds { adds_to(old accepted, accepted, index, result.category) }
   claim if succeeds and leaves_out(old accepted, plan.skipped) {
     leaves_out(accepted, plan.skipped)
@@ -318,6 +319,13 @@ pub fn Museums.draw<E>(self, plan: Plan, keep_image: fn(Str, [u8]) fails E) -> D
   claim if succeeds {
     every hand in result.hands {
       every pick in hand { not is_skipped(pick.work, plan.skipped) }
+    }
+  }
+
+  // Nor is a work that was dealt in a followed draw, or a duplicate of one.
+  claim if succeeds {
+    every hand in result.hands {
+      every pick in hand { not picks.was_dealt(pick, plan.history) }
     }
   }
 

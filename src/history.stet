@@ -29,13 +29,59 @@ pub type History {
   pub readonly image_hashes: Set<Text> = Set(),
   by_student: Map<Text, Set<RecordId>> = Map(),
 }
+  claim every draw in @draws {
+    every dealt in draw.works {
+      @records.has(dealt.record_id())
+        and @image_hashes.has(dealt.image_hash)
+        and if dealt.name() is some(name) { @names.has(name) }
+    }
+  }
+
+  // The sets hold nothing else, so they never turn away a new work.
+  claim every id in @records {
+    any draw in @draws {
+      any dealt in draw.works { dealt.record_id() == id }
+    }
+  }
+  claim every name in @names {
+    any draw in @draws {
+      any dealt in draw.works { dealt.name() == name }
+    }
+  }
+  claim every hash in @image_hashes {
+    any draw in @draws {
+      any dealt in draw.works { dealt.image_hash == hash }
+    }
+  }
 
 pub fn History.new() -> History { History {} }
 
-pub fn History.add(edit self, take draw: PastDraw) {
+pub fn History.add(edit self, draw: PastDraw) {
+  claim every past: PastDraw { @draws.has(past) == ((old @draws).has(past) or past == draw) }
+
   if @draws.has(draw) { return }
 
-  for dealt in draw.works {
+  for at, dealt in draw.works {
+    invariant @records.has_all(old @records) and @names.has_all(old @names)
+    invariant @image_hashes.has_all(old @image_hashes)
+    invariant every done in draw.works[..at] {
+      @records.has(done.record_id())
+        and @image_hashes.has(done.image_hash)
+        and if done.name() is some(name) { @names.has(name) }
+    }
+
+    invariant every id in @records {
+      (old @records).has(id) or any done in draw.works { done.record_id() == id }
+    }
+
+    invariant every name in @names {
+      (old @names).has(name) or any done in draw.works { done.name() == name }
+    }
+
+    invariant every hash in @image_hashes {
+      (old @image_hashes).has(hash) or any done in draw.works { done.image_hash == hash }
+    }
+
     @records.add(dealt.record_id())
     @image_hashes.add(dealt.image_hash)
     if dealt.name() is some(name) { @names.add(name) }

@@ -20,7 +20,26 @@ fn dealt_to(student: Student, pick: Pick) -> Dealt {
   }
 }
 
+spec fn tells_of(dealt: Dealt, student: Student, pick: Pick) -> Bool {
+  dealt.student == student.name
+    and dealt.museum == pick.work.museum
+    and dealt.id == pick.work.id
+    and dealt.artist == pick.work.artist
+    and dealt.title == pick.work.title
+    and dealt.image_hash == pick.image_hash
+}
+
 pub fn entry(seed: u64, students: [Student], hands: [List<Pick>]) -> PastDraw {
+  require hands.size == students.size
+
+  // It has every work under its own student's name, and no more.
+  claim result.seed == seed and result.works.size == hands.sum(hand => hand.size)
+  claim every seat, hand in hands {
+    every pick in hand {
+      any dealt in result.works { tells_of(dealt, students[seat], pick) }
+    }
+  }
+
   var works = List<Dealt>()
   for seat, hand in hands {
     for pick in hand { works.push(dealt_to(students[seat], pick)) }
@@ -31,6 +50,13 @@ pub fn entry(seed: u64, students: [Student], hands: [List<Pick>]) -> PastDraw {
 
 // The followed draws are sorted, so that the order in which they were named leaves no trace.
 pub fn encode(draw: PastDraw, earlier: History) -> Text {
+  // The file holds this draw and just those that it follows.
+  claim any saved: Saved {
+    json.spells(result, saved)
+      and saved.draw == draw
+      and every past: PastDraw { saved.followed.has(past) == earlier.draws.has(past) }
+  }
+
   followed = earlier.draws.keys().sorted_by(past => (past.seed, json.encode(past)))
   json.encode(Saved { draw, followed })
 }
@@ -46,12 +72,29 @@ pub table Problem | message: Str {
 
 // Adds the draw that saved this file, and all those that it followed.
 pub fn follow(edit earlier: History, contents: [u8]) {
+  // A file that a draw wrote is accepted, and adds just the draws that it holds.
+  claim every written: Saved {
+    if json.spells(contents, written) {
+      succeeds and every past: PastDraw {
+        earlier.draws.has(past)
+          == ((old earlier).draws.has(past) or past == written.draw or written.followed.has(past))
+      }
+    }
+  }
+
   saved = json.decode_saved<Saved>(contents) catch _ {
     fail if is_cut_short(contents) { Problem.cut_short } else { Problem.not_history }
   }
 
   earlier.add(saved.draw)
-  for draw in take saved.followed { earlier.add(draw) }
+  for at, draw in saved.followed {
+    invariant every past: PastDraw {
+      earlier.draws.has(past)
+        == ((old earlier).draws.has(past) or past == saved.draw or saved.followed[..at].has(past))
+    }
+
+    earlier.add(draw)
+  }
 }
 
 fn is_cut_short(contents: [u8]) -> Bool {

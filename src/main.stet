@@ -76,6 +76,9 @@ fn read_history(folder: Path) -> List<u8> {
 }
 
 fn follow_all(folders: [cli.File]) -> History {
+  claim if succeeds { io.read never failed and history_file.follow never failed }
+  claim if succeeds { history_file.follow.calls.size == folders.size }
+
   var earlier = History.new()
   for folder in folders {
     history_file.follow(edit earlier, read_history(folder.path())) catch problem {
@@ -130,6 +133,10 @@ fn save(out: Output, plan: Plan, drawn: Draw) {
 fn run(options: Options) -> Exit {
   // Exit codes 0 and 1 mean that the draw was published.
   claim if succeeds { output.Output.finish returned _ }
+
+  // OUT isn't touched, nor a museum called, unless every named history could be followed.
+  claim before output.open(_, _) { follow_all(options.followed) returned _ }
+  claim before draw.Museums.draw(_, _, _) { follow_all(options.followed) returned _ }
 
   (plan, museums) = {
     students = roster.parse(io.read_text(options.roster.path()))

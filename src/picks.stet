@@ -1,6 +1,6 @@
 // The works that have been accepted for the class. Whatever the draw proposes, only a reusable work
 // that duplicates no earlier pick, and nothing in the history, gets in.
-import ./history { History }
+import ./history { Dealt, History }
 import ./works { Museum, Work }
 
 pub data Pick {
@@ -16,6 +16,20 @@ pub spec fn is_same_work(a: Pick, b: Pick) -> Bool {
     or (a.name is not none and a.name == b.name)
 }
 
+spec fn has_record_or_name(work: Work, name: Text?, dealt: Dealt) -> Bool {
+  (work.museum == dealt.museum and work.id == dealt.id)
+    or (name is not none and name == dealt.name())
+}
+
+// The work, or a duplicate of it, was dealt in one of the history's draws.
+pub spec fn was_dealt(pick: Pick, history: History) -> Bool {
+  any draw in history.draws {
+    any dealt in draw.works {
+      has_record_or_name(pick.work, pick.name, dealt) or pick.image_hash == dealt.image_hash
+    }
+  }
+}
+
 pub type Picks {
   pub readonly history: History,
   pub readonly all: List<Pick> = [],
@@ -25,6 +39,7 @@ pub type Picks {
 }
   claim every pick in @all { pick.work.terms == :public_domain }
   claim every pick in @all { pick.name == pick.work.name() }
+  claim every pick in @all { not was_dealt(pick, @history) }
   claim every j in 0..@all.size {
     every i in 0..j { not is_same_work(@all[i], @all[j]) }
   }
@@ -51,7 +66,7 @@ pub type Picks {
 pub type Refusal = unclear_terms | dealt_before | duplicate
 
 pub fn Picks.new(take history: History) -> Picks {
-  claim result.all.is_empty()
+  claim result.all.is_empty() and identical(result.history, old history)
 
   Picks { history }
 }
@@ -59,6 +74,12 @@ pub fn Picks.new(take history: History) -> Picks {
 // Says why a work can't be picked, as far as that's known without fetching its image.
 pub fn Picks.refusal(self, work: Work) -> Refusal? {
   claim (result == :unclear_terms) == (work.terms != :public_domain)
+  claim if work.terms == :public_domain {
+    (result == :dealt_before) == any draw in @history.draws {
+      any dealt in draw.works { has_record_or_name(work, work.name(), dealt) }
+    }
+  }
+
   claim if result == :duplicate {
     any pick in @all {
       (pick.work.museum == work.museum and pick.work.id == work.id)
@@ -81,6 +102,7 @@ fn Picks.refusal_by_name(self, work: Work, name: Text?) -> Refusal? {
 // Adds the work, or says why not. Categories are filled one after another.
 pub fn Picks.offer(edit self, take work: Work, take image_hash: Text, category: Size) -> Refusal? {
   require if @all.last() is some(latest) { latest.category <= category }
+  claim identical(@history, old @history)
   claim if result is not none { @all == old @all }
   spec offered = Pick {
     work: old work,
@@ -93,6 +115,7 @@ pub fn Picks.offer(edit self, take work: Work, take image_hash: Text, category: 
 
   // A refusal always has the reason that it gives.
   claim (result == :unclear_terms) == (offered.work.terms != :public_domain)
+  claim if result == :dealt_before { was_dealt(offered, @history) }
   claim if result == :duplicate {
     any pick in old @all { is_same_work(pick, offered) }
   }
