@@ -59,6 +59,11 @@ pub fn deal(picks: Picks, order: [Size]) -> List<List<Pick>> {
   claim all_reusable(result) and all_distinct(result)
   claim has_even_shares(result) and has_even_sizes(result)
 
+  // Any extra works go to those who come first.
+  claim every j in 0..order.size {
+    every i in 0..j { result[order[i]].size >= result[order[j]].size }
+  }
+
   // Every pick is dealt, and nothing else is.
   claim result.sum(hand => hand.size) == picks.all.size
   claim every category: Int { class_share(result, category) == share(picks.all, category) }

@@ -28,6 +28,8 @@ pub data Plan {
   history: History,
 } where students.size > 0
 
+fn Plan.works_had(self, seat: Size) -> Size { @history.works_had(@students[seat].name) }
+
 pub table Rejection | reason: Str {
   unclear_terms     | "with unclear reuse terms"
   no_image          | "with no usable image"
@@ -329,6 +331,26 @@ pub fn Museums.draw<E>(self, plan: Plan, keep_image: fn(Str, [u8]) fails E) -> D
     }
   }
 
+  // A larger set never goes to a student who has had more works.
+  claim if succeeds {
+    every a in 0..plan.students.size {
+      every b in 0..plan.students.size {
+        if result.hands[a].size > result.hands[b].size { plan.works_had(a) <= plan.works_had(b) }
+      }
+    }
+  }
+
+  // A student who was at most one work ahead of another still is.
+  claim if succeeds {
+    every a in 0..plan.students.size {
+      every b in 0..plan.students.size {
+        if plan.works_had(a) <= plan.works_had(b) + 1 {
+          plan.works_had(a) + result.hands[a].size <= plan.works_had(b) + result.hands[b].size + 1
+        }
+      }
+    }
+  }
+
   // However large the catalogs are, it wades through no more than 49 unusable works before each
   // pick, and 49 after each museum's last.
   claim if succeeds {
@@ -358,6 +380,6 @@ pub fn Museums.draw<E>(self, plan: Plan, keep_image: fn(Str, [u8]) fails E) -> D
   }
 
   var rng = random.stream(plan.seed, 0)
-  had = plan.students.map(student => plan.history.works_had(student.name))
+  had = List.filled_by(plan.students.size, seat => plan.works_had(seat))
   Draw { hands: deal.deal(accepted, turns.order(had, edit rng)), tallies }
 }

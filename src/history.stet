@@ -54,6 +54,21 @@ pub type History {
     }
   }
 
+  // A student is credited with just the records that they were dealt.
+  claim every key: Text {
+    every id: RecordId {
+      is_credited(@by_student, key, id) == any draw in @draws { gives(draw.works, key, id) }
+    }
+  }
+
+spec fn is_credited(by_student: Map<Text, Set<RecordId>>, key: Text, id: RecordId) -> Bool {
+  by_student.get(key) is some(own) and own.has(id)
+}
+
+spec fn gives(dealt: [Dealt], key: Text, id: RecordId) -> Bool {
+  any work in dealt { roster.key(work.student) == key and work.record_id() == id }
+}
+
 pub fn History.new() -> History { History {} }
 
 pub fn History.add(edit self, draw: PastDraw) {
@@ -80,6 +95,13 @@ pub fn History.add(edit self, draw: PastDraw) {
 
     invariant every hash in @image_hashes {
       (old @image_hashes).has(hash) or any done in draw.works { done.image_hash == hash }
+    }
+
+    invariant every key: Text {
+      every id: RecordId {
+        is_credited(@by_student, key, id)
+          == (is_credited(old @by_student, key, id) or gives(draw.works[..at], key, id))
+      }
     }
 
     @records.add(dealt.record_id())

@@ -12,6 +12,9 @@ pub spec fn has_each_seat_once(order: [Size]) -> Bool {
 // nearly always lose a tie to the one just above.
 pub fn order(had: [Size], edit rng: random.Rng) -> List<Size> {
   claim result.size == had.size and has_each_seat_once(result)
+  claim every j in 0..result.size {
+    every i in 0..j { had[result[i]] <= had[result[j]] }
+  }
 
   seats = List.filled_by(had.size, seat => Size(seat)).sorted_by(seat => had[seat])
   var starts = Map<Size, Size>()
