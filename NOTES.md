@@ -32,6 +32,7 @@
 - A student's earlier works are counted by their records. One that two unrelated draws both gave them counts once, even if its title or image had changed, and two records that are duplicates count as two.
 - Different draws that have the same seed can all be followed, even by another with that seed.
 - If several of the named histories can't be used, the first is reported.
+- A DRAW that's a link inside OUT to a folder outside it can't be read. Name the folder itself.
 - To repeat a draw, keep the roster in the same order and use the same options. The order of the options doesn't matter.
 - In `--skip`, zeros before a number are dropped, and a number of 2^63 or more, which no record can have, is refused.
 - A skipped record that's listed twice in one search still stops the draw.

@@ -1,5 +1,5 @@
 # Fair Draw of Artworks
-`fairdraw` deals each art student a study set of public-domain works from the Cleveland Museum of Art and the Art Institute of Chicago. For each period and medium it asks both museums for a count, draws random positions, and fetches only the pages that hold them. It replaces a work that has unclear reuse terms, has no usable image, or duplicates another pick.
+`fairdraw` deals each art student a study set of public-domain works from the Cleveland Museum of Art and the Art Institute of Chicago. For each period and medium it asks both museums for a count, draws random positions, and fetches only the pages that hold them. It replaces a work that has unclear reuse terms, has no usable image, or duplicates another pick. A draw can follow earlier ones, so that a class gets no work twice in a term.
 
 **It has only been run against stand-ins for the museums,** since it was written without a network. "Limits" below says what it assumes of their services.
 
@@ -17,10 +17,12 @@ Build it with `stet build -o tmp/fairdraw`, and keep the TLS helper that's writt
 | `--period FIRST..LAST` | Years in which a work was begun, negative for BCE. May be repeated, without overlap | 1400..1599, 1600..1799, 1800..1929 |
 | `--medium NAME` | drawing, painting, print, photograph or sculpture. May be repeated | drawing, painting, print |
 | `--skip WORK` | Leaves out one record, named as its image is: `cleveland-3` or `chicago-9`. May be repeated | None |
+| `--after DRAW` | Follows the draw that's saved in this folder, and all that it followed. May be repeated | None |
 
 A category is one medium in one period. The first example prints how each category was filled, and saves:
 
     sets/draw-42/report.txt              unfilled categories, and who has what
+    sets/draw-42/history.json            who was dealt what, for later draws to follow
     sets/draw-42/01-ann-lee/index.html   her images, with captions and credits
     sets/draw-42/01-ann-lee/*.jpg
     sets/draw-42/02-bo-diaz/…
@@ -33,15 +35,35 @@ Chicago allows 60 calls a minute, so expect a class of 30 to take some minutes. 
 |-|-|
 | 0 | The sets are saved, and every category is filled |
 | 1 | The sets are saved, but a category ran short |
-| 2 | There's a mistake in the options, the roster or a setting |
+| 2 | There's a mistake in the options, the roster or a setting, or a draw named by `--after` can't be followed |
 | 3 | A museum or one of its images failed, its order changed, or 50 of its works running couldn't be used. Nothing was saved, so run it again with the same seed |
 | 4 | The sets couldn't be saved, this seed's draw is already there, or another run is using the folder |
 | 101, 141 | Its output couldn't be printed. The sets may have been saved, and report.txt then has the summary |
+
+## Through a term
+In the second week, follow the first:
+
+    tmp/fairdraw class.txt sets --seed 43 --after sets/draw-42
+
+A work that was dealt in a followed draw is rejected as "dealt before" and replaced, and so is a duplicate of one. If a shortage makes some sets one work larger, those go to the students who have had the fewest works, and the seed settles ties. Students are matched by name, ignoring case, so the roster's order may change, and so may the categories. Skips aren't handed on. The summary names every draw that was followed, as in `After draw-42`.
+
+For a late student, draw for a roster of one after the latest draw, and follow that one next week. The others stay in its history:
+
+    printf 'Cy Park\n' > late.txt
+    tmp/fairdraw late.txt sets --seed 44 --after sets/draw-43
+    cat late.txt >> class.txt
+    tmp/fairdraw class.txt sets --seed 45 --after sets/draw-44
+
+Naming last week's draw is enough, since its history.json has all that it followed. Only that file is read, so you can move or rename the folder, hand out the students' folders and delete the older draws. The file has the students' names.
+
+A draw is refused if its history.json is missing, unreadable, cut short or not a history. **Draws that were saved before `--after` was added have no history, so they can't be followed.**
 
 ## Limits
 - If 50 of one museum's works running can't be used, the draw stops. That counts the works rejected for unclear reuse terms or no usable image since that museum's last pick, from one category to the next. Other rejections neither count nor reset it.
 - If one record turns up at two positions of one museum's search, on the pages that were fetched anyway, the draw stops and says that the museum's order changed. A change that repeats no record on those pages goes unnoticed, and can give a seed other sets.
 - An outage goes unnoticed, and changes the sets, if it looks like the museum's true answer: a 404 or 410 from an image's own address, or another picture in the image's place.
+- A redirect is followed only below the images' path on their host, which for Chicago is /iiif/2. Any other stops the draw.
+- A history that has been edited, and still has a history's form, is taken at its word.
 
 Both clients were written from memory of the published APIs. They assume that:
 - Cleveland returns a search in the same order each time. No order is asked for.
@@ -53,20 +75,25 @@ Both clients were written from memory of the published APIs. They assume that:
 Each line ends with where its proof stops. They say what holds if a draw finishes. That a sound request does finish is only tested.
 
 - **No repeats.** In a draw, no two works have the same museum record, the same image hash, or the same artist and title, whether they go to two students or to one. Hashing the images, and how artists and titles are read and compared, are only tested. Two impressions of one print can still both be dealt, if they're anonymous or are catalogued in different words.
+- **No repeats in a term.** No work in a draw has the record, the image hash, or the artist and title of a work in its history. A history.json is written with every work of its draw, under its student's name, and with just the draws that it follows. Reading it gives back just those. Getting that text to and from the right folder, and the summary's line, are only tested.
+- **Taking turns.** A larger set never goes to a student who has had more works, and one who was at most a work ahead of another still is. A student is credited with just the records that were dealt under their name. Comparing names, counting those records and settling ties are only tested, and so are the totals over a whole term.
+- **Refused histories.** The draw doesn't begin, and OUT isn't opened, unless each named history was read and accepted. Telling that a file isn't a history, the messages and the exit code are only tested.
 - **Reuse terms.** Every work in a draw was read as public domain. A record is read so just when it says CC0 or public domain, and its copyright notice is absent or blank. Asking the museums for those fields is only tested.
-- **No false rejections.** A drawn work is turned away only if it's skipped, its terms are unclear, it's outside the period, it repeats an earlier pick, or fetching its image gave none. An image on the museum's host is asked for first. Reading the image's address, telling which replies are other kinds of image, and the counts in the report are only tested.
+- **No false rejections.** A drawn work is turned away only if it's skipped, its terms are unclear, it's outside the period, it repeats an earlier pick or a work in the history, or fetching its image gave none. An image on the museum's host is asked for first. Reading the image's address, telling which replies are other kinds of image, and the counts in the report are only tested.
 - **Skipping.** A skipped record is never dealt. If it's drawn, it's rejected as skipped, and its image isn't asked for. Reading a work's name from `--skip`, and the summary's line, are only tested.
-- **Even shares.** Students' shares of each category differ by at most one, and so do the sizes of their sets. Who is dealt to first is only tested.
+- **Even shares.** Students' shares of each category differ by at most one, and so do the sizes of their sets. Putting each set in its student's folder is only tested.
 - **Categories.** Each work was begun in its category's period, and no two categories of one medium share a year. If both periods and media are given, the categories are just those. Reading a work's year, searching for the right medium and years, and the default categories are only tested.
 - **Shortages.** A category's count is the number of works that the students really have. It's among the unfilled just when the class has too few, and so whenever any student has. Printing that, and the exit code, are only tested.
 - **Using up a category.** The shuffle gives no position twice, and a category ends short only after as many draws as the two museums listed works. Reading their counts, and finding the work at a position, are only tested.
 - **Unusable works.** A draw rejects at most 49 works for their terms or images for each work that it picks, and 98 more. Stopping at just the fiftieth of one museum's is only tested.
 - **Failed calls.** A call for a count or a page that fails for good stops the draw. So does an image that's asked for and doesn't come, unless the first call, which follows no redirect, gets a 404 or 410, or the reply is another kind of image. One that begins as a JPEG, or is cut off before it could, is never given up. Knowing the other kinds by their first bytes, and noticing a reply that's malformed, are only tested.
-- **Publishing.** A draw's folder gets its real name only after it's synced, and not if a page or an image couldn't be put in it. What that leaves after a crash is only tested.
+- **Publishing.** A draw's folder gets its real name only after it's synced, and not if a page, an image or its history couldn't be put in it. What that leaves after a crash is only tested.
 
 ## What's only tested
 - The folders, pages and report show the draw that was made, with the right names, categories, captions and credits. On generated collections they're compared with a plain draw (src/plain_draw.tests), which also notices if a change gives an old seed new sets.
 - The same seed gives the same files, even on a bad network. A redirect to a 404, or a page in an image's place, stops the draw.
+- The files are the same wherever the histories are kept, and in whatever order or however often they're named. A followed draw is left as it was.
+- Following a year of 40 draws for 30 students adds less than a second.
 - A record at two positions stops the draw, and one in two searches doesn't.
 - An image that stops the draw is explained in plain words, with how to skip it.
 - Picks are spread evenly over both collections, and only the pages needed are fetched, each once for its category.
