@@ -37,4 +37,4 @@
 - In `--skip`, zeros before a number are dropped, and a number of 2^63 or more, which no record can have, is refused.
 - A skipped record that's listed twice in one search still stops the draw.
 - A roster is UTF-8. Lines that look blank are skipped, and an empty roster or a repeated name, in any case, is refused.
-- A run that's killed leaves OUT/.unfinished-draw, which the next run removes.
+- A run that's killed leaves OUT/.unfinished-draw, which isn't a saved draw. The next run removes it, even if `--after` names it.
