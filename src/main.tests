@@ -1302,3 +1302,82 @@ test "two runs can follow one draw at once, even while one saves beside it" {
       and files_in("out/draw-2") == files_in("other/draw-2")
   })
 }
+
+// ## Histories that have names
+
+// These are two draws as the program saved them before it had aliases.
+const named_draw_1: Text = `{"seed":1,"works":[`
+  + `{"student":"Zelda Quimby","museum":"cleveland","id":4,`
+  + `"artist":"Ada Quill","title":"Study cleveland 4",`
+  + `"image_hash":"c3d5947b76a8617e38c58e418a966fc51ef5f9861e0b86f0eb9a749a0c486012"},`
+  + `{"student":"Yusuf Okonkwo","museum":"cleveland","id":2,`
+  + `"artist":"Ada Quill","title":"Study cleveland 2",`
+  + `"image_hash":"044e3b6c3b1bd0d42ea70028c38214b69ceeb8cdf2aa7902587e3fa567dd0bd2"}]}`
+
+const named_draw_2: Text = `{"seed":2,"works":[`
+  + `{"student":"Zoë Wojcik","museum":"cleveland","id":3,`
+  + `"artist":"Ada Quill","title":"Study cleveland 3",`
+  + `"image_hash":"829ffbf42b46f51d7dc92213a70f6d41a699a104f3833aecf27be61c678df923"}]}`
+
+fn write_named_histories() {
+  write_file("first-week/history.json", `{"draw":` + named_draw_1 + `,"followed":[]}`)
+  write_file(
+    "last-week/history.json",
+    `{"draw":` + named_draw_2 + `,"followed":[` + named_draw_1 + "]}",
+  )
+  write_file("three", "Zelda Quimby\nYusuf Okonkwo\nZoë Wojcik\n")
+}
+
+test "histories with names are accepted, so a draw gets as far as finding its seed taken" {
+  with_museums([], [], () => {
+    write_named_histories()
+    write_file("empty/history.json", `{"draw":{"seed":1,"works":[]},"followed":[]}`)
+    write_file("out/draw-3/report.txt", "Seed 3, 2 students\n")
+    run = draw_for(
+      "pair",
+      3,
+      "--after {each("last-week", "last-week --after first-week", "empty")}",
+    )
+    expect run.exit_code == 4 and run.stdout == "" and run.stderr.contains("draw-3")
+  })
+}
+
+test "a damaged history with names is refused, and none of them is quoted" {
+  not_history = "is damaged, or isn't a draw's history"
+  with_museums([], [], () => {
+    write_named_histories()
+    whole = text_in("first-week", "history.json")
+    cases: List<(Text, Text)> = [
+      (`{"draw":{"seed":1,"works":[{"student":"Zelda Quimby",`, "is cut short"),
+      (whole.replace(`"cleveland"`, `"louvre"`), not_history),
+      (whole.replace(`"cleveland"`, `"Zelda Quimby"`), not_history),
+      (whole.replace(`"student"`, `"Zelda Quimby"`), not_history),
+    ]
+    (contents, reason) = each(cases)
+    write_file("other-class/history.json", contents)
+    write_file("out/draw-3/report.txt", "Seed 3, 2 students\n")
+    run = draw_for("pair", 3, "{each("", "--after last-week")} --after other-class")
+    expect run.exit_code == 2 and run.stdout == ""
+    expect run.stderr == "fairdraw: can't follow other-class: its history.json {reason}\n"
+  })
+}
+
+test "a history with names counts toward turns, in the next draw and the one after" (seed: u64) {
+  with_museums(prints("a", 4, first_id: 2), [], () => {
+    write_named_histories()
+    write_file("class", "ZOE\u{308} WOJCIK\nAnn\nyusuf okonkwo\n")
+    expect draw_for("class", seed, "--after last-week").exit_code == 1
+    expect works_in("out/draw-{seed}/02-ann") == ["cleveland-5"]
+
+    // Zelda missed that draw, so her work was handed on without her name in its roster.
+    Peers.cleveland = prints("a", 5, first_id: 2)
+    write_file("class", "Zelda Quimby\nAnn\nBo\nZoë Wojcik\n")
+    options = "--seed {seed +% 1} {early_prints} --after out/draw-{seed}"
+    expect run_command("class next {options}").exit_code == 1
+    expect works_in("next/draw-{seed +% 1}/03-bo") == ["cleveland-6"]
+
+    // To name the older histories too changes nothing.
+    expect run_command("class again --after first-week {options} --after last-week").exit_code == 1
+    expect files_in("again") == files_in("next")
+  })
+}
