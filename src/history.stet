@@ -1,12 +1,12 @@
 // Who was dealt what in earlier draws.
 import json { Json }
-import ./roster
+import ./aliases { Alias }
 import ./works { Museum, RecordId }
 
-// The names are kept as they were given, so that a saved history survives a change in how they're
-// compared.
+// The artist and title are kept as they were given, so that a saved history survives a change in
+// how they're compared.
 pub data Dealt {
-  student: Text,
+  alias: Alias,
   museum: Museum,
   id: Int,
   artist: Text,
@@ -21,13 +21,16 @@ pub fn Dealt.name(self) -> Text? { works.shared_name(@artist, @title) }
 // Two draws may have the same seed, so it takes the works to tell them apart.
 pub data PastDraw is Json { seed: u64, works: List<Dealt> }
 
+// An alias only stands for a student in the draws that have its seed.
+data Recipient { seed: u64, alias: Alias }
+
 // All the draws that a new one follows, each once.
 pub type History {
   pub readonly draws: Set<PastDraw> = Set(),
   pub readonly records: Set<RecordId> = Set(),
   pub readonly names: Set<Text> = Set(),
   pub readonly image_hashes: Set<Text> = Set(),
-  by_student: Map<Text, Set<RecordId>> = Map(),
+  by_student: Map<Recipient, Set<RecordId>> = Map(),
 }
   claim every draw in @draws {
     every dealt in draw.works {
@@ -55,18 +58,25 @@ pub type History {
   }
 
   // A student is credited with just the records that they were dealt.
-  claim every key: Text {
+  claim every key: Recipient {
     every id: RecordId {
-      is_credited(@by_student, key, id) == any draw in @draws { gives(draw.works, key, id) }
+      is_credited(@by_student, key, id)
+        == any draw in @draws { gives(draw.seed, draw.works, key, id) }
     }
   }
 
-spec fn is_credited(by_student: Map<Text, Set<RecordId>>, key: Text, id: RecordId) -> Bool {
+spec fn is_credited(
+  by_student: Map<Recipient, Set<RecordId>>,
+  key: Recipient,
+  id: RecordId,
+) -> Bool {
   by_student.get(key) is some(own) and own.has(id)
 }
 
-spec fn gives(dealt: [Dealt], key: Text, id: RecordId) -> Bool {
-  any work in dealt { roster.key(work.student) == key and work.record_id() == id }
+spec fn gives(seed: u64, dealt: [Dealt], key: Recipient, id: RecordId) -> Bool {
+  any work in dealt {
+    key.seed == seed and key.alias == work.alias and work.record_id() == id
+  }
 }
 
 pub fn History.new() -> History { History {} }
@@ -97,17 +107,18 @@ pub fn History.add(edit self, draw: PastDraw) {
       (old @image_hashes).has(hash) or any done in draw.works { done.image_hash == hash }
     }
 
-    invariant every key: Text {
+    invariant every key: Recipient {
       every id: RecordId {
         is_credited(@by_student, key, id)
-          == (is_credited(old @by_student, key, id) or gives(draw.works[..at], key, id))
+          == (is_credited(old @by_student, key, id) or gives(draw.seed, draw.works[..at], key, id))
       }
     }
 
     @records.add(dealt.record_id())
     @image_hashes.add(dealt.image_hash)
     if dealt.name() is some(name) { @names.add(name) }
-    @by_student.get_or_insert(roster.key(dealt.student), Set()).add(dealt.record_id())
+    recipient = Recipient { seed: draw.seed, alias: dealt.alias }
+    @by_student.get_or_insert(recipient, Set()).add(dealt.record_id())
   }
 
   @draws.add(draw)
@@ -115,7 +126,13 @@ pub fn History.add(edit self, draw: PastDraw) {
 
 // A work counts once, however many of the draws gave it to this student.
 pub fn History.works_had(self, student: Str) -> Size {
-  @by_student.get(roster.key(student))?.size else 0
+  var had = Set<RecordId>()
+  for draw in @draws {
+    recipient = Recipient { seed: draw.seed, alias: aliases.of(student, draw.seed) }
+    if @by_student.get(recipient) is some(own) { had.add_all(own) }
+  }
+
+  had.size
 }
 
 pub fn History.seeds(self) -> List<u64> { Set.of(@draws.map(draw => draw.seed)).keys().sorted() }

@@ -1,5 +1,6 @@
-fn given(student: Str, id: Int) -> Dealt {
-  Dealt { student, museum: :cleveland, id, artist: "Dürer", title: "Hare", image_hash: "aa" }
+fn given(student: Str, id: Int, seed: u64 = 1) -> Dealt {
+  alias = aliases.of(student, seed)
+  Dealt { alias, museum: :cleveland, id, artist: "Dürer", title: "Hare", image_hash: "aa" }
 }
 
 test "a student's works are counted by record, under any spelling that a roster calls a repeat" {
@@ -11,4 +12,11 @@ test "a student's works are counted by record, under any spelling that a roster 
 
   // Both forms of the record that changed are still known.
   expect earlier.names.size == 2 and earlier.image_hashes.size == 2
+}
+
+test "a student's works add up from one alias to the next, and each counts once" {
+  var earlier = History.new()
+  earlier.add(PastDraw { seed: 1, works: [given("Ann", 1), given("Ann", 2)] })
+  earlier.add(PastDraw { seed: 2, works: [given("Ann", 2, seed: 2), given("ANN", 3, seed: 2)] })
+  expect earlier.works_had("Ann") == 3
 }

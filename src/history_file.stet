@@ -1,17 +1,53 @@
 // The form of history.json.
 import json { Json }
+import ./aliases { Alias }
 import ./history { Dealt, History, PastDraw }
 import ./picks { Pick }
 import ./roster { Student }
+import ./works { Museum }
 
 // `followed` has every draw that this one follows, directly or not.
 data Saved { draw: PastDraw, followed: List<PastDraw> }
 
-Saved is Json { is_saved = true }
+Saved is Json {
+  is_saved = true
+  version = 2
 
-fn dealt_to(student: Student, pick: Pick) -> Dealt {
+  fn upgrade(take old: NamedSaved) -> Saved {
+    Saved { draw: without_names(old.draw), followed: old.followed.map(without_names) }
+  }
+}
+
+// Version 1 had the students' names. They're replaced as it's read, so no History ever has one.
+data NamedSaved is Json { draw: NamedDraw, followed: List<NamedDraw> }
+data NamedDraw { seed: u64, works: List<NamedDealt> }
+
+data NamedDealt {
+  student: Text,
+  museum: Museum,
+  id: Int,
+  artist: Text,
+  title: Text,
+  image_hash: Text,
+}
+
+fn without_names(named: NamedDraw) -> PastDraw {
+  PastDraw {
+    seed: named.seed,
+    works: named.works.map(dealt => Dealt {
+      alias: aliases.of(dealt.student, named.seed),
+      museum: dealt.museum,
+      id: dealt.id,
+      artist: dealt.artist,
+      title: dealt.title,
+      image_hash: dealt.image_hash,
+    }),
+  }
+}
+
+fn dealt_to(alias: Alias, pick: Pick) -> Dealt {
   Dealt {
-    student: student.name,
+    alias,
     museum: pick.work.museum,
     id: pick.work.id,
     artist: pick.work.artist,
@@ -20,8 +56,8 @@ fn dealt_to(student: Student, pick: Pick) -> Dealt {
   }
 }
 
-spec fn tells_of(dealt: Dealt, student: Student, pick: Pick) -> Bool {
-  dealt.student == student.name
+spec fn tells_of(dealt: Dealt, alias: Alias, pick: Pick) -> Bool {
+  dealt.alias == alias
     and dealt.museum == pick.work.museum
     and dealt.id == pick.work.id
     and dealt.artist == pick.work.artist
@@ -32,20 +68,21 @@ spec fn tells_of(dealt: Dealt, student: Student, pick: Pick) -> Bool {
 pub fn entry(seed: u64, students: [Student], hands: [List<Pick>]) -> PastDraw {
   require hands.size == students.size
 
-  // It has every work under its own student's name, and no more.
+  // It has every work under its own student's alias, and no more.
   claim result.seed == seed and result.works.size == hands.sum(hand => hand.size)
   claim every seat, hand in hands {
     every pick in hand {
-      any dealt in result.works { tells_of(dealt, students[seat], pick) }
+      any dealt in result.works { tells_of(dealt, aliases.of(students[seat].name, seed), pick) }
     }
   }
 
-  var works = List<Dealt>()
+  var given = List<Dealt>()
   for seat, hand in hands {
-    for pick in hand { works.push(dealt_to(students[seat], pick)) }
+    alias = aliases.of(students[seat].name, seed)
+    for pick in hand { given.push(dealt_to(alias, pick)) }
   }
 
-  PastDraw { seed, works }
+  PastDraw { seed, works: given }
 }
 
 // The followed draws are sorted, so that the order in which they were named leaves no trace.

@@ -1,4 +1,5 @@
 // These tests run the real main against fake museums, on a simulated machine.
+import json
 import random
 import tasks
 import server/scenarios {
@@ -1001,7 +1002,8 @@ test "a draw saves who was dealt what beside its report" {
     write_file("class", "Ann\n")
     expect run_command("class out --seed 7 {early_prints}").exit_code == 0
     expect text_in("out/draw-7", "history.json")
-      == `{"draw":{"seed":7,"works":[{"student":"Ann","museum":"cleveland","id":1,`
+      == `{"stet_version":2,"draw":{"seed":7,`
+        + `"works":[{"alias":"7037841952330001640","museum":"cleveland","id":1,`
         + `"artist":"Ada Quill","title":"a 0",`
         + `"image_hash":"b277dbe568e8b481414e4372153176f6f4f608e40bc704811a52622413892e36"}]},`
         + `"followed":[]}`
@@ -1379,5 +1381,80 @@ test "a history with names counts toward turns, in the next draw and the one aft
     // To name the older histories too changes nothing.
     expect run_command("class again --after first-week {options} --after last-week").exit_code == 1
     expect files_in("again") == files_in("next")
+  })
+}
+
+// ## Keeping names out of the history
+
+const name_parts: List<Text> = ["zelda", "quimby", "yusuf", "okonkwo", "zoë", "wojcik"]
+
+fn names_in(contents: [u8]) -> List<Text> {
+  name_parts.filter(part => contents.lower_ascii().contains(part))
+}
+
+test "a history names nobody, and is all that another teacher needs" {
+  with_museums(prints("a", 6), [], () => {
+    write_file("hers", "Zelda Quimby\nYusuf Okonkwo\n")
+    expect draw_for("hers", 1).exit_code == 0
+    first = files_in("out/draw-1")
+    expect names_in(first["history.json"]).is_empty()
+    expect names_in(first["report.txt"]) == ["zelda", "quimby", "yusuf", "okonkwo"]
+    expect names_in(first["01-zelda-quimby/index.html"]) == ["zelda", "quimby"]
+    expect names_in(first["02-yusuf-okonkwo/index.html"]) == ["yusuf", "okonkwo"]
+
+    copy_history("out/draw-1", "other-class")
+    write_file("his", "Zoë Wojcik\n")
+    run = draw_for("his", 2, "--each 5 --after other-class")
+    expect run.exit_code == 1 and run.stdout.lines()[1] == "After draw-1"
+    expect run.stdout.contains("4 of 5, drawn from 6 listed (rejected: 2 dealt before)")
+    second = files_in("out/draw-2")
+    expect second.has("history.json") and second.has("report.txt")
+    for path, contents in second {
+      keeps_names = path is "report.txt" | "01-zoe-wojcik/index.html"
+      expect names_in(contents).join(" ") == if keeps_names { "zoë wojcik" } else { "" }
+    }
+  })
+}
+
+test "a history with names is handed on without them" {
+  with_museums(prints("a", 9, first_id: 2), [], () => {
+    write_named_histories()
+    before = files_in("last-week")
+    third = draw_for("three", 3, "--each 2 --after last-week")
+    expect third.exit_code == 0 and third.stdout.lines()[1] == "After draw-1, draw-2"
+    expect works_in("out/draw-3") == [10, 5, 6, 7, 8, 9].map(id => "cleveland-{id}")
+    expect names_in(text_in("out/draw-3", "history.json")).is_empty()
+    expect files_in("last-week") == before
+
+    fourth = draw_for("three", 4, "--after out/draw-3")
+    expect fourth.exit_code == 1 and fourth.stdout.lines()[1] == "After draw-1, draw-2, draw-3"
+    expect fourth.stdout.contains("0 of 3, drawn from 9 listed (rejected: 9 dealt before)")
+  })
+}
+
+test "an artist and a title stay in the history, even if students have those names" {
+  with_museums([Item { id: 1, title: "Judith", image: "judith" }], [], () => {
+    write_file("pair", "Ada Quill\nJudith\n")
+    expect draw_for("pair", 1).exit_code == 1
+    Peers.chicago = [Item { id: 7, title: "Judith", image: "seven" }]
+    expect draw_for("pair", 2, "--after out/draw-1").stdout.contains("(rejected: 2 dealt before)")
+  })
+}
+
+fn without_aliases(saved: Str) -> Text {
+  saved.split_text(`"alias":"`).map(part => part.trim_chars(ascii_set("0123456789"))).join("")
+}
+
+test "whatever the students are called, only the aliases' digits differ" (new: Text, left: Text) {
+  with_museums(prints("a", 9), [], () => {
+    write_named_histories()
+    expect draw_for("pair", 3, "--after last-week").exit_code == 0
+
+    renamed = text_in("last-week", "history.json").replace(`"Zelda Quimby"`, json.quote(left))
+    write_file("renamed/history.json", renamed)
+    write_file("pair", "A{new.replace("\n", "").replace("\r", "")}\nBo\n")
+    expect run_command("pair next --seed 3 {early_prints} --after renamed").exit_code == 0
+    expect without_aliases(text_in("next/draw-3", "history.json"))
+      == without_aliases(text_in("out/draw-3", "history.json"))
   })
 }

@@ -1,3 +1,4 @@
+import ./aliases
 import ./history { Dealt, PastDraw }
 
 fn melencolia() -> Work {
@@ -53,7 +54,7 @@ test "works with no name aren't duplicates of each other" {
 
 fn following_melencolia() -> Picks {
   dealt = Dealt {
-    student: "Ann",
+    alias: aliases.of("Ann", 1),
     museum: :cleveland,
     id: 1,
     artist: "ALBRECHT DURER (German)",
