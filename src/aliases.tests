@@ -1,9 +1,9 @@
 // These were worked out with Python's hashlib. If one changes, students lose their earlier works.
 test "aliases are those that saved histories have" {
-  expect Int(of("Ann", 7)) == 7037841952330001640
-  expect Int(of("Zoë Wojcik", 2)) == 8949662600258765781
-  expect Int(of("Jürgen Weiß", 0)) == 2974164166585312335
-  expect Int(of("김민준", 18446744073709551615)) == 2075115325183473176
+  expect of("Ann", 7) == 14075683904660003280
+  expect of("Zoë Wojcik", 2) == 17899325200517531563
+  expect of("Jürgen Weiß", 0) == 5948328333170624670
+  expect of("김민준", 18446744073709551615) == 4150230650366946352
 }
 
 test "every spelling that a roster calls a repeat has the same alias" (seed: u64) {

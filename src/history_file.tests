@@ -88,7 +88,7 @@ test "a history with names that's cut at any byte is cut short" {
 
 test "a name can't be handed on in an alias's place, or beside one" {
   whole = encode(hare_draw("Ann", 1), History.new())
-  alias = "{Int(aliases.of("Ann", 1))}"
+  alias = "{aliases.of("Ann", 1)}"
   edited = each(
     whole.replace(alias, "Ann"),
     whole.replace(`"alias"`, `"student"`),

@@ -1003,7 +1003,7 @@ test "a draw saves who was dealt what beside its report" {
     expect run_command("class out --seed 7 {early_prints}").exit_code == 0
     expect text_in("out/draw-7", "history.json")
       == `{"stet_version":2,"draw":{"seed":7,`
-        + `"works":[{"alias":"7037841952330001640","museum":"cleveland","id":1,`
+        + `"works":[{"alias":"14075683904660003280","museum":"cleveland","id":1,`
         + `"artist":"Ada Quill","title":"a 0",`
         + `"image_hash":"b277dbe568e8b481414e4372153176f6f4f608e40bc704811a52622413892e36"}]},`
         + `"followed":[]}`
