@@ -24,6 +24,10 @@ pub data PastDraw is Json { seed: u64, works: List<Dealt> }
 // An alias only stands for a student in the draws that have its seed.
 data Recipient { seed: u64, alias: Alias }
 
+fn Recipient.of(student: Str, seed: u64) -> Recipient {
+  Recipient { seed, alias: aliases.of(student, seed) }
+}
+
 // All the draws that a new one follows, each once.
 pub type History {
   pub readonly draws: Set<PastDraw> = Set(),
@@ -57,7 +61,7 @@ pub type History {
     }
   }
 
-  // A student is credited with just the records that they were dealt.
+  // An alias is credited with just the records that were dealt under it.
   claim every key: Recipient {
     every id: RecordId {
       is_credited(@by_student, key, id)
@@ -124,15 +128,37 @@ pub fn History.add(edit self, draw: PastDraw) {
   @draws.add(draw)
 }
 
-// A work counts once, however many of the draws gave it to this student.
-pub fn History.works_had(self, student: Str) -> Size {
-  var had = Set<RecordId>()
-  for draw in @draws {
-    recipient = Recipient { seed: draw.seed, alias: aliases.of(student, draw.seed) }
-    if @by_student.get(recipient) is some(own) { had.add_all(own) }
+fn History.records_had(self, student: Str) -> Set<RecordId> {
+  // A student has had just the records that each draw dealt under their alias for its seed.
+  claim every draw in @draws {
+    if Recipient.of(student, draw.seed) returns key {
+      every id: RecordId {
+        if gives(draw.seed, draw.works, key, id) { result.has(id) }
+      }
+    }
   }
 
-  had.size
+  claim every id in result {
+    any draw in @draws {
+      if Recipient.of(student, draw.seed) returns key { gives(draw.seed, draw.works, key, id) }
+    }
+  }
+
+  var had = Set<RecordId>()
+  for draw in @draws {
+    invariant every id: RecordId {
+      had.has(id) == any done in @draws {
+        not _rest.has(done) and is_credited(@by_student, Recipient.of(student, done.seed), id)
+      }
+    }
+
+    if @by_student.get(Recipient.of(student, draw.seed)) is some(own) { had.add_all(own) }
+  }
+
+  had
 }
+
+// A work counts once, however many of the draws gave it to this student.
+pub fn History.works_had(self, student: Str) -> Size { @records_had(student).size }
 
 pub fn History.seeds(self) -> List<u64> { Set.of(@draws.map(draw => draw.seed)).keys().sorted() }

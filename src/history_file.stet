@@ -13,8 +13,12 @@ Saved is Json {
   is_saved = true
   version = 2
 
-  fn upgrade(take old: NamedSaved) -> Saved {
-    Saved { draw: without_names(old.draw), followed: old.followed.map(without_names) }
+  fn upgrade(take named: NamedSaved) -> Saved {
+    // No draw is left out.
+    claim result.draw == without_names(named.draw) and result.followed.size == named.followed.size
+    claim every at, was in named.followed { result.followed[at] == without_names(was) }
+
+    Saved { draw: without_names(named.draw), followed: named.followed.map(without_names) }
   }
 }
 
@@ -31,7 +35,22 @@ data NamedDealt {
   image_hash: Text,
 }
 
+spec fn hands_on(dealt: Dealt, alias: Alias, named: NamedDealt) -> Bool {
+  dealt.alias == alias
+    and dealt.museum == named.museum
+    and dealt.id == named.id
+    and dealt.artist == named.artist
+    and dealt.title == named.title
+    and dealt.image_hash == named.image_hash
+}
+
 fn without_names(named: NamedDraw) -> PastDraw {
+  // No work is lost or changed, and all that's left of a name is its alias.
+  claim result.seed == named.seed and result.works.size == named.works.size
+  claim every at, was in named.works {
+    hands_on(result.works[at], aliases.of(was.student, named.seed), was)
+  }
+
   PastDraw {
     seed: named.seed,
     works: named.works.map(dealt => Dealt {
@@ -73,6 +92,13 @@ pub fn entry(seed: u64, students: [Student], hands: [List<Pick>]) -> PastDraw {
   claim every seat, hand in hands {
     every pick in hand {
       any dealt in result.works { tells_of(dealt, aliases.of(students[seat].name, seed), pick) }
+    }
+  }
+
+  // All that it has of a student is an alias. The rest comes from the museums.
+  claim every dealt in result.works {
+    any seat, hand in hands {
+      any pick in hand { tells_of(dealt, aliases.of(students[seat].name, seed), pick) }
     }
   }
 
