@@ -155,3 +155,24 @@ same_files, after_all = timed_draw("after-all", *reversed(weeks))
 print(f"alone {alone:.2f} s, after the last week {after_last:.2f} s, after all 40 {after_all:.2f} s")
 assert files == same_files and not dealt & {path.name for path in files}
 assert after_last - alone < 1
+
+
+def alias(student, seed):
+    digest = hashlib.sha256(f"fairdraw student\n{seed}\n{student.lower()}".encode()).digest()
+    return str(int.from_bytes(digest[:8], "big"))
+
+
+# Whoever has the class list can put the names back, as README.md warns. That gives the year as the
+# tool used to save it, and following it gives the same files, with a history that names nobody.
+year = json.loads(pathlib.Path(f"year/{week}/draw-{seed}/history.json").read_text())
+del year["stet_version"]
+for past in [year["draw"], *year["followed"]]:
+    names = {alias(f"Student {n}", past["seed"]): f"Student {n}" for n in range(30)}
+    for given in past["works"]:
+        given["student"] = names[given.pop("alias")]
+os.mkdir("named")
+pathlib.Path("named/history.json").write_text(json.dumps(year))
+same_files, after_named = timed_draw("after-named", "--after=named")
+assert files == same_files == draw(30, "after-both", "--after=named", weeks[-1])
+assert "student" not in pathlib.Path("after-named/draw-42/history.json").read_text().lower()
+assert after_named - alone < 1
