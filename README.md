@@ -22,7 +22,7 @@ Build it with `stet build -o tmp/fairdraw`, and keep the TLS helper that's writt
 A category is one medium in one period. The first example prints how each category was filled, and saves:
 
     sets/draw-42/report.txt              unfilled categories, and who has what
-    sets/draw-42/history.json            who was dealt what, for later draws to follow
+    sets/draw-42/history.json            what was dealt, without names, for later draws to follow
     sets/draw-42/01-ann-lee/index.html   her images, with captions and credits
     sets/draw-42/01-ann-lee/*.jpg
     sets/draw-42/02-bo-diaz/…
@@ -54,9 +54,32 @@ For a late student, draw for a roster of one after the latest draw, and follow t
     cat late.txt >> class.txt
     tmp/fairdraw class.txt sets --seed 45 --after sets/draw-44
 
-Naming last week's draw is enough, since its history.json has all that it followed. Only that file is read, so you can move or rename the folder, hand out the students' folders and delete the older draws. The file has the students' names.
+Naming last week's draw is enough, since its history.json has all that it followed. Only that file is read, so you can move or rename the folder, hand out the students' folders and delete the older draws.
 
 A draw is refused if its history.json is missing, unreadable, cut short or not a history. **Draws that were saved before `--after` was added have no history, so they can't be followed.**
+
+## Sharing a history
+To keep your class from getting another teacher's works, ask for her latest history.json. Put it in a folder of its own, and follow that along with your own last draw, if you have one:
+
+    mkdir other-class
+    cp ~/Downloads/history.json other-class/
+    tmp/fairdraw class.txt sets --seed 46 --after other-class --after sets/draw-45
+
+Then send her sets/draw-46/history.json, which has both classes' works. Send nothing else from the folder:
+
+| Saved file | Does it have students' names? |
+|-|-|
+| history.json | No. Each student has an alias, which is a number made from the name and the draw's seed |
+| report.txt | **Yes,** the whole roster |
+| A student's folder | **Yes,** in the folder's name and in its index.html |
+| A history.json from before aliases were added | **Yes.** You can tell one by the word `"student":` in it |
+
+An older history can still be followed, alone or with new ones. It's left as it is, and the new draw's history has aliases in place of its names, so share that one. An older build of fairdraw refuses a new history as damaged.
+
+**Someone who has only the history can still learn:**
+- The seed of each draw in it, and every work that was dealt, with its artist and title.
+- How many students got works in each draw, which works went to the same student, and the order of those sets in the roster.
+- **Whether a name that they guess is in it,** and if so, which works that student got in which draws, even after the student has left. An alias can't be decoded, but anyone can work out a name's alias and look for it, as fairdraw does so that students take turns. A computer can try a school's directory, or millions of common names, in seconds. So give a history to colleagues, and don't publish it.
 
 ## Limits
 - If 50 of one museum's works running can't be used, the draw stops. That counts the works rejected for unclear reuse terms or no usable image since that museum's last pick, from one category to the next. Other rejections neither count nor reset it.
@@ -64,6 +87,7 @@ A draw is refused if its history.json is missing, unreadable, cut short or not a
 - An outage goes unnoticed, and changes the sets, if it looks like the museum's true answer: a 404 or 410 from an image's own address, or another picture in the image's place.
 - A redirect is followed only below the images' path on their host, which for Chicago is /iiif/2. Any other stops the draw.
 - A history that has been edited, and still has a history's form, is taken at its word.
+- If your class and one that you follow each have a student of the same name, they count as one in taking turns, so yours may miss extra works. A middle initial in one roster, from the start of term, keeps them apart.
 
 Both clients were written from memory of the published APIs. They assume that:
 - Cleveland returns a search in the same order each time. No order is asked for.
@@ -75,8 +99,9 @@ Both clients were written from memory of the published APIs. They assume that:
 Each line ends with where its proof stops. They say what holds if a draw finishes. That a sound request does finish is only tested.
 
 - **No repeats.** In a draw, no two works have the same museum record, the same image hash, or the same artist and title, whether they go to two students or to one. Hashing the images, and how artists and titles are read and compared, are only tested. Two impressions of one print can still both be dealt, if they're anonymous or are catalogued in different words.
-- **No repeats in a term.** No work in a draw has the record, the image hash, or the artist and title of a work in its history. A history.json is written with every work of its draw, under its student's name, and with just the draws that it follows. Reading it gives back just those. Getting that text into its folder and from there to the next draw, and the summary's line, are only tested.
-- **Taking turns.** A larger set never goes to a student who has had more works, and one who was at most a work ahead of another still is. A student is credited with just the records that were dealt under their name. Comparing names, counting those records and settling ties are only tested, and so are the totals over a whole term.
+- **No repeats in a term.** No work in a draw has the record, the image hash, or the artist and title of a work in its history. A history.json is written with every work of its draw, under its student's alias, and with just the draws that it follows. Reading it gives back just those. Replacing an older history's names loses no draw, and loses or changes no work. Reading that older form, getting a history into its folder and from there to the next draw, and the summary's line, are only tested.
+- **No names in the history.** All that a new history has of a student is an alias, which is a number, whether the name came from the roster or from an older history. How that number is made, by SHA-256, is only tested. That it can't be decoded is assumed.
+- **Taking turns.** A larger set never goes to a student who has had more works, and one who was at most a work ahead of another still is. A student is credited with just the records that were dealt under their aliases. Comparing names, that different names get different aliases, counting those records and settling ties are only tested, and so are the totals over a whole term.
 - **Refused histories.** The draw doesn't begin, and OUT isn't opened, unless each named history was read and accepted. Telling that a file isn't a history, the messages and the exit code are only tested.
 - **Reuse terms.** Every work in a draw was read as public domain. A record is read so just when it says CC0 or public domain, and its copyright notice is absent or blank. Asking the museums for those fields is only tested.
 - **No false rejections.** A drawn work is turned away only if it's skipped, its terms are unclear, it's outside the period, it repeats an earlier pick or a work in the history, or fetching its image gave none. An image on the museum's host is asked for first. Reading the image's address, telling which replies are other kinds of image, and the counts in the report are only tested.
@@ -93,7 +118,8 @@ Each line ends with where its proof stops. They say what holds if a draw finishe
 - The folders, pages and report show the draw that was made, with the right names, categories, captions and credits. On generated collections they're compared with a plain draw (src/plain_draw.tests), which also notices if a change gives an old seed new sets.
 - The same seed gives the same files, even on a bad network. A redirect to a 404, or a page in an image's place, stops the draw.
 - The files are the same wherever the histories are kept, and in whatever order or however often they're named. A followed draw is left as it was.
-- Following a year of 40 draws for 30 students adds less than a second.
+- A history with names gives the same files as the same history with aliases. The refusal of a damaged one quotes no name.
+- Following a year of 40 draws for 30 students adds less than a second, with either kind of history.
 - A record at two positions stops the draw, and one in two searches doesn't.
 - An image that stops the draw is explained in plain words, with how to skip it.
 - Picks are spread evenly over both collections, and only the pages needed are fetched, each once for its category.
