@@ -100,7 +100,7 @@ Each line ends with where its proof stops. They say what holds if a draw finishe
 
 - **No repeats.** In a draw, no two works have the same museum record, the same image hash, or the same artist and title, whether they go to two students or to one. Hashing the images, and how artists and titles are read and compared, are only tested. Two impressions of one print can still both be dealt, if they're anonymous or are catalogued in different words.
 - **No repeats in a term.** No work in a draw has the record, the image hash, or the artist and title of a work in its history. A history.json is written with every work of its draw, under its student's alias, and with just the draws that it follows. Reading it gives back just those. Replacing an older history's names loses no draw, and loses or changes no work. Reading that older form, getting a history into its folder and from there to the next draw, and the summary's line, are only tested.
-- **No names in the history.** All that a new history has of a student is an alias, which is a number, whether the name came from the roster or from an older history. How that number is made, by SHA-256, is only tested. That it can't be decoded is assumed.
+- **No names in the history.** All that a new history has of a student's name is an alias, which is a number, whether the name came from the roster or from an older history. Making that number by SHA-256, and saving just that history, are only tested. That an alias can't be decoded is assumed.
 - **Taking turns.** A larger set never goes to a student who has had more works, and one who was at most a work ahead of another still is. A student is credited with just the records that were dealt under their aliases. Comparing names, that different names get different aliases, counting those records and settling ties are only tested, and so are the totals over a whole term.
 - **Refused histories.** The draw doesn't begin, and OUT isn't opened, unless each named history was read and accepted. Telling that a file isn't a history, the messages and the exit code are only tested.
 - **Reuse terms.** Every work in a draw was read as public domain. A record is read so just when it says CC0 or public domain, and its copyright notice is absent or blank. Asking the museums for those fields is only tested.
