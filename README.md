@@ -96,22 +96,27 @@ Both clients were written from memory of the published APIs. They assume that:
 - Chicago's type ids are those in src/chicago.stet, and it serves a search's first 1,000 results.
 
 ## What's proved
-Each line ends with where its proof stops. They say what holds if a draw finishes. That a sound request does finish is only tested.
+The proofs are about the draw itself. For every rule below, these steps around it are only tested:
+- That a sound request finishes at all.
+- That the draw is given the roster, periods, media and histories that you named.
+- That the students' folders, history.json, the report, the messages and the exit code match the draw that was made.
 
-- **No repeats.** In a draw, no two works have the same museum record, the same image hash, or the same artist and title, whether they go to two students or to one. Hashing the images, and how artists and titles are read and compared, are only tested. Two impressions of one print can still both be dealt, if they're anonymous or are catalogued in different words.
-- **No repeats in a term.** No work in a draw has the record, the image hash, or the artist and title of a work in its history. A history.json is written with every work of its draw, under its student's alias, and with just the draws that it follows. Reading it gives back just those. Replacing an older history's names loses no draw, and loses or changes no work. Reading that older form, getting a history into its folder and from there to the next draw, and the summary's line, are only tested.
-- **No names in the history.** All that a new history has of a student's name is an alias, which is a number, whether the name came from the roster or from an older history. Making that number by SHA-256, and saving just that history, are only tested. That an alias can't be decoded is assumed.
-- **Taking turns.** A larger set never goes to a student who has had more works, and one who was at most a work ahead of another still is. A student is credited with just the records that were dealt under their aliases. Comparing names, that different names get different aliases, counting those records and settling ties are only tested, and so are the totals over a whole term.
-- **Refused histories.** The draw doesn't begin, and OUT isn't opened, unless each named history was read and accepted. Telling that a file isn't a history, the messages and the exit code are only tested.
+These rules are proved, and each names any gap of its own:
+
+- **No repeats.** In a draw, no two works have the same museum record, the same image file, or the same artist and title, whether they go to two students or to one. Two impressions of one print can still both be dealt, if they're anonymous, untitled or catalogued in different words. Telling that two images, artists or titles are the same is only tested.
+- **No repeats in a term.** No work in a draw repeats, in that sense, a work in the histories that it follows. A history that is made from those and the draw has all their works, and reads back the same. Replacing an older history's names loses no draw, and loses or changes no work. That this is the history that gets saved, and reading an older one, are only tested.
+- **No names in the history.** All that a new history has of a student's name is an alias, which is a number, whether the name came from the roster or from an older history. Making that number by SHA-256 is only tested. That it can't be decoded is assumed, and a guessed name can still be checked against it (see "Sharing a history").
+- **Taking turns.** Going by the count of each student's earlier works, a larger set never goes to one who has had more, and one who was at most a work ahead of another still is. Getting that count right, which takes matching a name to its aliases, is only tested. So are settling ties and the totals over a whole term.
+- **Refused histories.** If a history can't be read or is refused, the draw doesn't begin, and the output folder isn't opened. Telling that a file isn't a history is only tested.
 - **Reuse terms.** Every work in a draw was read as public domain. A record is read so just when it says CC0 or public domain, and its copyright notice is absent or blank. Asking the museums for those fields is only tested.
-- **No false rejections.** A drawn work is turned away only if it's skipped, its terms are unclear, it's outside the period, it repeats an earlier pick or a work in the history, or fetching its image gave none. An image on the museum's host is asked for first. Reading the image's address, telling which replies are other kinds of image, and the counts in the report are only tested.
-- **Skipping.** A skipped record is never dealt. If it's drawn, it's rejected as skipped, and its image isn't asked for. Reading a work's name from `--skip`, and the summary's line, are only tested.
-- **Even shares.** Students' shares of each category differ by at most one, and so do the sizes of their sets. Putting each set in its student's folder is only tested.
+- **No false rejections.** A drawn work is turned away only if it's skipped, its terms are unclear, it's outside the period, it repeats an earlier pick or a work in the history, or no usable image was found for it. Looking for the image at the right address is only tested.
+- **Skipping.** A skipped record is never dealt. If it's drawn, it's rejected as skipped, and its image isn't asked for. Reading a work's name from `--skip` is only tested.
+- **Even shares.** Students' shares of each category differ by at most one, and so do the sizes of their sets.
 - **Categories.** Each work was begun in its category's period, and no two categories of one medium share a year. If both periods and media are given, the categories are just those. Reading a work's year, searching for the right medium and years, and the default categories are only tested.
-- **Shortages.** A category's count is the number of works that the students really have. It's among the unfilled just when the class has too few, and so whenever any student has. Printing that, and the exit code, are only tested.
-- **Using up a category.** The shuffle gives no position twice, and a category ends short only after as many draws as the two museums listed works. Reading their counts, and finding the work at a position, are only tested.
-- **Unusable works.** A draw rejects at most 49 works for their terms or images for each work that it picks, and 98 more. Stopping at just the fiftieth of one museum's is only tested.
-- **Failed calls.** A call for a count or a page that fails for good stops the draw. So does an image that's asked for and doesn't come, unless the first call, which follows no redirect, gets a 404 or 410, or the reply is another kind of image. One that begins as a JPEG, or is cut off before it could, is never given up. Knowing the other kinds by their first bytes, and noticing a reply that's malformed, are only tested.
+- **Shortages.** A category's count is the number of works that the students really have. It counts as unfilled just when the class has too few, which is so whenever any student goes short.
+- **Using up a category.** The shuffle gives no position in a search twice, and a category ends short only after as many works were tried as the two museums listed. Reading their counts, and finding the work at a position, are only tested.
+- **Unusable works.** A draw rejects at most 49 works for their terms or images for each work that it picks, plus 98. Other rejections have no such limit, so a category that's full of duplicates may be read to its end. Stopping at just the fiftieth in a row from one museum is only tested.
+- **Failed calls.** If a call for a count, a page or an image fails for good, the draw stops. An image that's asked for is passed over only if its own address gives a 404 or 410, with no redirect, or it's an image of another kind than JPEG. So a JPEG that's cut short is never passed over. Knowing the other kinds by their first bytes, and noticing a reply that's malformed, are only tested.
 - **Publishing.** A draw's folder gets its real name only after it's synced, and not if a page, an image or its history couldn't be put in it. What that leaves after a crash is only tested.
 
 ## What's only tested
