@@ -11,8 +11,11 @@ pub data Item {
   year: Int = 1500,
   is_free: Bool = true,
   notice: Text? = none,  // a copyright notice
+  credit: Text? = none,  // in place of the usual credit line
   image: Text?,          // what the image shows. Its address also has this, and "gone" gets a 404
 }
+
+pub fn Item.credit_line(self) -> Text { @credit else "Gift {@id}" }
 
 // Returns prints titled "{prefix} 0", "{prefix} 1" and so on.
 pub fn prints(prefix: Str, count: Size, first_id: Int = 1) -> List<Item> {
@@ -116,7 +119,7 @@ fn cleveland_record(item: Item, image_host: Str) -> json.Writer {
     .int("creation_date_earliest", item.year)
     .text("creation_date", "c. {item.year}")
     .text("technique", "{item.kind} on paper")
-    .text("creditline", "Gift {item.id}")
+    .text("creditline", item.credit_line())
     .text("url", "https://clevelandart.org/art/{item.id}")
     .object("images", json.object().object("web", json.object().opt_text("url", address)))
 }
@@ -163,7 +166,7 @@ fn chicago_record(item: Item) -> json.Writer {
     .int("date_start", item.year)
     .text("date_display", "c. {item.year}")
     .text("medium_display", "{item.kind} on paper")
-    .text("credit_line", "Gift {item.id}")
+    .text("credit_line", item.credit_line())
     .opt_text("image_id", item.image)
     .object("thumbnail", json.object().int("width", chicago_width))
 }

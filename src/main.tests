@@ -112,6 +112,21 @@ test "a work that's marked as free but has a copyright notice is never dealt" {
   })
 }
 
+test "a work with a copyright notice in its credit line is never dealt" {
+  in_cleveland: List<Item> = [
+    Item { id: 1, title: "Hare", image: "hare", credit: "© 2020 The Estate. All rights reserved." },
+    Item { id: 2, title: "Owl", image: "owl", credit: "Gift of the artist, COPYRIGHT 1931" },
+    Item { id: 3, title: "Stag", image: "stag", credit: "Gift of Mr. Wright" },
+  ]
+  in_chicago = [Item { id: 1, title: "Fox", image: "fox", credit: "All Rights Reserved" }]
+  with_museums(in_cleveland, in_chicago, () => {
+    run = run_command(pair_draw)
+    expect works_in("out/draw-1") == ["cleveland-3"] and Peers.images_asked == ["stag"]
+    expect run.exit_code == 1
+    expect run.stdout.contains("1 of 2, drawn from 4 listed (rejected: 3 with unclear reuse terms)")
+  })
+}
+
 test "every part of a caption and a credit gets from the museum to the page" {
   with_museums(prints("a", 1), prints("b", 1, first_id: 50), () => {
     write_file("class", "Ann\n")
