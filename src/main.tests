@@ -455,7 +455,7 @@ fn check_folder(folder: Str, student: Str, hand: [Card], request: Request) {
   expect between(page, `<img src="./`, `"`) == hand.map(card => image_file(card))
   expect between(page, `<p class="category">`, "<") == hand.map(card => card.shelf.title())
   expect between(page, "<cite>", "<") == hand.map(card => copy card.item.title)
-  expect between(page, "</a>, Gift ", "<") == hand.map(card => "{card.item.id}")
+  expect between(page, "</a>, ", "<") == hand.map(card => card.item.credit_line())
 
   var notes = ""
   for shelf in request.shelves {
@@ -500,6 +500,19 @@ fn check_against_plain(
   with_museums(in_cleveland, in_chicago, () => { _ = run_against_plain("out", request, options) })
 }
 
+// Returns a credit line in mixed case, which may have a copyright notice or just a part of one.
+fn odd_credit(edit rng: random.Rng) -> Text {
+  parts = ["©", "copyright", "all rights reserved", "copy", "right", "all rights", "gift", " ", "é"]
+  var credit = ""
+  for _ in 0..2 {
+    for char in parts[rng.below(parts.size)].chars {
+      credit.add(if rng.below(2) == 0 { "{char}".upper_ascii() } else { "{char}" })
+    }
+  }
+
+  if credit.trim() == credit { credit } else { "({credit})" }
+}
+
 // Returns works that are often flawed, at the edge of a period, or copies of one another.
 fn jumble(edit rng: random.Rng, size: Size) -> List<Item> {
   List.filled_by(size, id => Item {
@@ -514,6 +527,7 @@ fn jumble(edit rng: random.Rng, size: Size) -> List<Item> {
     year: [1499, 1500, 1550, 1599, 1600, 1650, 1699, 1700][rng.below(8)],
     is_free: rng.below(10) > 0,
     notice: if rng.below(10) == 0 { "© The Estate" } else { none },
+    credit: if rng.below(4) == 0 { odd_credit(edit rng) } else { none },
     image: match rng.below(12) {
       0 => none
       1 => "gone"

@@ -68,10 +68,16 @@ const duplicate = "already picked"
 const outside = "outside the period"
 const skipped = "skipped"
 
+fn has_notice(item: Item) -> Bool {
+  credit = item.credit_line().lower_ascii()
+  item.notice is not none
+    or ["©", "copyright", "all rights reserved"].any(words => credit.contains(words))
+}
+
 fn rejection(card: Card, deck: [Card], request: Request) -> Text? {
   item = card.item
   if request.skips.has((card.museum, item.id)) { return skipped }
-  if not item.is_free or item.notice is not none { return unclear }
+  if not item.is_free or has_notice(item) { return unclear }
   if request.earlier_cards.any(((_, past)) => is_copy(past, card)) { return dealt_before }
   if deck.any(earlier => is_copy(earlier, card)) { return duplicate }
   if item.year < card.shelf.first or item.year > card.shelf.last { return outside }
