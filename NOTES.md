@@ -20,6 +20,7 @@ Is it acceptable that someone who has a history can check a guessed name against
 ## Other rules
 - Each listed work has the same chance, so the larger collection supplies more.
 - Reuse terms are clear only if Cleveland says CC0 or Chicago says public domain, and the record has no copyright notice. A blank one, or a missing field, counts as none.
+- A credit line that has "©", "copyright" or "all rights reserved" is a copyright notice, whatever its case, accents or spacing, and even if it says "no known copyright".
 - Two works are duplicates if they have the same record, the same image file, or the same artist and title, ignoring case, accents, spacing, punctuation and any part of the artist's name that's in parentheses. That holds across museums and categories, so a class gets only one Rembrandt "Self-Portrait". Untitled and anonymous works are compared by record and image alone.
 - An artist is anonymous if one of the name's first two words is "anonymous", "unknown" or "unidentified".
 - A caption names all of a work's makers, but only the first is compared.

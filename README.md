@@ -82,6 +82,7 @@ An older history can still be followed, alone or with new ones. It's left as it 
 - **Whether a name that they guess is in it,** and if so, which works that student got in which draws, even after the student has left. An alias can't be decoded, but anyone can work out a name's alias and look for it, as fairdraw does so that students take turns. A computer can try a school's directory, or millions of common names, in seconds. So give a history to colleagues, and don't publish it.
 
 ## Limits
+- A credit line that has "©", "copyright" or "all rights reserved", in any case, is a copyright notice, so its work isn't dealt. Other wording, such as "(c) 2020", goes unnoticed. So does a notice on another record of the work, since each record is judged alone.
 - If 50 of one museum's works running can't be used, the draw stops. That counts the works rejected for unclear reuse terms or no usable image since that museum's last pick, from one category to the next. Other rejections neither count nor reset it.
 - If one record turns up at two positions of one museum's search, on the pages that were fetched anyway, the draw stops and says that the museum's order changed. A change that repeats no record on those pages goes unnoticed, and can give a seed other sets.
 - An outage goes unnoticed, and changes the sets, if it looks like the museum's true answer: a 404 or 410 from an image's own address, or another picture in the image's place.
@@ -108,7 +109,7 @@ These rules are proved, and each names any gap of its own:
 - **No names in the history.** All that a new history has of a student's name is an alias, which is a number, whether the name came from the roster or from an older history. Making that number by SHA-256 is only tested. That it can't be decoded is assumed, and a guessed name can still be checked against it (see "Sharing a history").
 - **Taking turns.** Going by the count of each student's earlier works, a larger set never goes to one who has had more, and one who was at most a work ahead of another still is. Getting that count right, which takes matching a name to its aliases, is only tested. So are settling ties and the totals over a whole term.
 - **Refused histories.** If a history can't be read or is refused, the draw doesn't begin, and the output folder isn't opened. Telling that a file isn't a history is only tested.
-- **Reuse terms.** Every work in a draw was read as public domain. A record is read so just when it says CC0 or public domain, and its copyright notice is absent or blank. Asking the museums for those fields is only tested.
+- **Reuse terms.** Every work in a draw was read as public domain. A record is read so just when it says CC0 or public domain, its field for a copyright notice is absent or blank, and no notice was found in its credit line. Finding one there, and asking the museums for those fields, are only tested.
 - **No false rejections.** A drawn work is turned away only if it's skipped, its terms are unclear, it's outside the period, it repeats an earlier pick or a work in the history, or no usable image was found for it. Looking for the image at the right address is only tested.
 - **Skipping.** A skipped record is never dealt. If it's drawn, it's rejected as skipped, and its image isn't asked for. Reading a work's name from `--skip` is only tested.
 - **Even shares.** Students' shares of each category differ by at most one, and so do the sizes of their sets.

@@ -151,12 +151,15 @@ fn Service.read_work(self, record: json.Node) -> Work {
   claim if succeeds {
     (result.terms == :public_domain)
       == (record.at("is_public_domain").as_bool() == true
-        and service.is_null_or_blank(record.at("copyright_notice")))
+        and service.is_null_or_blank(record.at("copyright_notice"))
+        and not works.is_copyright_notice(result.credit))
   }
 
   id = record.at("id").int()
+  credit = text_of(record.at("credit_line"))
   is_free = record.at("is_public_domain").as_bool() == true
     and not service.has_notice(record.at("copyright_notice"))
+    and not works.is_copyright_notice(credit)
   Work {
     museum: :chicago,
     id,
@@ -167,7 +170,7 @@ fn Service.read_work(self, record: json.Node) -> Work {
     year_begun: record.at("date_start").as_int(),
     date: text_of(record.at("date_display")),
     technique: text_of(record.at("medium_display")),
-    credit: text_of(record.at("credit_line")),
+    credit,
     page_address: "https://www.artic.edu/artworks/{id}",
     image_address: @image_address(record) else "",
   }

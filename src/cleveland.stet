@@ -61,11 +61,14 @@ fn Service.read_work(self, record: json.Node) -> Work {
   claim if succeeds {
     (result.terms == :public_domain)
       == (record.at("share_license_status").as_text() == "CC0"
-        and service.is_null_or_blank(record.at("copyright")))
+        and service.is_null_or_blank(record.at("copyright"))
+        and not works.is_copyright_notice(result.credit))
   }
 
+  credit = text_of(record.at("creditline"))
   is_free = record.at("share_license_status").as_text() == "CC0"
     and not service.has_notice(record.at("copyright"))
+    and not works.is_copyright_notice(credit)
 
   creators = record.at("creators")
   makers = creators.as_list()?.map(creator => attribution_to(creator)) else []
@@ -80,7 +83,7 @@ fn Service.read_work(self, record: json.Node) -> Work {
     year_begun: record.at("creation_date_earliest").as_int(),
     date: text_of(record.at("creation_date")),
     technique: text_of(record.at("technique")),
-    credit: text_of(record.at("creditline")),
+    credit,
     page_address: text_of(record.at("url")),
     image_address: @mirrored(image) else image,
   }
