@@ -1172,6 +1172,34 @@ test "works that were dealt before don't reset the fifty" {
   })
 }
 
+test "a used-up category runs short, though fifty of its works have lost their images" {
+  set_time_limit(120s)
+  used_up = "0 of 2, drawn from 650 listed (rejected: 50 with no usable image, 600 dealt before)"
+  with_museums(lost_prints(50) + prints("b", 600, first_id: 100), [], () => {
+    expect draw_for("pair", 1, "--each 300").exit_code == 0
+    for seed in 2..=11 {
+      run = draw_for("pair", u64(seed), "--after out/draw-1")
+      expect run.exit_code == 1 and run.stdout.contains(used_up)
+    }
+
+    Peers.cleveland += prints("c", 2, first_id: 900).map(it => Item { ..it, kind: "Painting" })
+    run = draw_for("pair", 12, "--after out/draw-1 --medium painting")
+    expect run.exit_code == 1 and run.stdout.contains(used_up)
+    expect ["01-ann", "02-bo"].all(student => works_in("out/draw-12/{student}").size == 1)
+  })
+}
+
+test "a museum whose images are all gone stops the draw, though a fifth was dealt before" {
+  set_time_limit(120s)
+  with_museums(prints("a", 5000), [], () => {
+    expect draw_for("pair", 1, "--each 500").exit_code == 0
+    Peers.cleveland = lost_prints(5000)
+    run = draw_for("pair", 2, "--after out/draw-1")
+    check_stopped(run, cleveland_title, "out/draw-2")
+    expect run.stderr.contains(fifty_running) and Peers.images_asked.size < 150
+  })
+}
+
 test "followed draws may share works, and their skips aren't handed on" {
   with_museums(prints("a", 3), [], () => {
     for seed in [u64(10), 9] {
