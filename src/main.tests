@@ -1200,6 +1200,26 @@ test "a museum whose images are all gone stops the draw, though a fifth was deal
   })
 }
 
+test "any mix of dealt and unusable works stops a draw just when it stops a plain one" (
+  seed: u64,
+  world: Int,
+) {
+  set_time_limit(120s)
+  var rng = random.new(world)
+  shelves: List<Shelf> = [Shelf { kind: "Print", first: 1400, last: 1599 }]
+  var request = Request { seed, students: ["Ann"], per_student: 60, shelves }
+  with_museums(prints("b", rng.below(40), 100), prints("c", rng.below(40), 100), () => {
+    hands = run_against_plain("last", request, early_prints) else panic("every work is good")
+    request.earlier_seeds = [seed]
+    request.earlier_cards = hands[0].map(card => ("Ann", card))
+
+    Peers.cleveland += lost_prints(45 + rng.below(25))
+    Peers.chicago += prints("d", 45 + rng.below(25), 200)
+      .map(item => Item { ..item, is_free: false })
+    _ = run_against_plain("out", request, "{early_prints} --after last/draw-{seed}")
+  })
+}
+
 test "followed draws may share works, and their skips aren't handed on" {
   with_museums(prints("a", 3), [], () => {
     for seed in [u64(10), 9] {

@@ -90,12 +90,13 @@ fn rejection(card: Card, deck: [Card], request: Request) -> Text? {
 // Each work that was drawn, with the reason if it was rejected.
 type History = List<(Card, Text?)>
 
-fn unusable_since_last_pick(history: History, museum: Str) -> Int {
+fn count_toward_fifty(history: History, museum: Str) -> Int {
   var count = 0
-  for _, (card, reason) in reverse history {
+  for (card, reason) in history {
     if card.museum != museum { continue }
-    if reason is none { break }
+    if reason is none { count = 0 }
     if reason == unclear or reason == no_image { count += 1 }
+    if reason == dealt_before and count > 0 { count -= 1 }
   }
 
   count
@@ -161,7 +162,7 @@ pub fn draw(in_cleveland: [Item], in_chicago: [Item], request: Request) -> Outco
 
       verdict = rejection(card, deck, request)
       history.push((card, verdict))
-      if unusable_since_last_pick(history, card.museum) == 50 {
+      if count_toward_fifty(history, card.museum) == 50 {
         fail Stop { museum: card.museum, reason: "50 of its works running couldn't be used" }
       }
 
