@@ -83,7 +83,7 @@ An older history can still be followed, alone or with new ones. It's left as it 
 
 ## Limits
 - A credit line that has "©", "copyright" or "all rights reserved", in any case, is a copyright notice, so its work isn't dealt. Other wording, such as "(c) 2020", goes unnoticed. So does a notice on another record of the work, since each record is judged alone.
-- If 50 of one museum's works running can't be used, the draw stops. That counts the works rejected for unclear reuse terms or no usable image since that museum's last pick, from one category to the next. Other rejections neither count nor reset it.
+- If 50 of one museum's works running can't be used, the draw stops. That counts the works rejected for unclear reuse terms or no usable image since that museum's last pick, from one category to the next. Each of its works that's rejected as "dealt before" takes one off the count, but never below zero. Other rejections neither count nor reset it.
 - If one record turns up at two positions of one museum's search, on the pages that were fetched anyway, the draw stops and says that the museum's order changed. A change that repeats no record on those pages goes unnoticed, and can give a seed other sets.
 - An outage goes unnoticed, and changes the sets, if it looks like the museum's true answer: a 404 or 410 from an image's own address, or another picture in the image's place.
 - A redirect is followed only below the images' path on their host, which for Chicago is /iiif/2. Any other stops the draw.
@@ -116,7 +116,7 @@ These rules are proved, and each names any gap of its own:
 - **Categories.** Each work was begun in its category's period, and no two categories of one medium share a year. If both periods and media are given, the categories are just those. Reading a work's year, searching for the right medium and years, and the default categories are only tested.
 - **Shortages.** A category's count is the number of works that the students really have. It counts as unfilled just when the class has too few, which is so whenever any student goes short.
 - **Using up a category.** The shuffle gives no position in a search twice, and a category ends short only after as many works were tried as the two museums listed. Reading their counts, and finding the work at a position, are only tested.
-- **Unusable works.** A draw rejects at most 49 works for their terms or images for each work that it picks, plus 98. Other rejections have no such limit, so a category that's full of duplicates may be read to its end. Stopping at just the fiftieth in a row from one museum is only tested.
+- **Unusable works.** A draw rejects at most 49 works for their terms or images for each work that it picks, and one for each that it rejects as "dealt before", plus 98. Other rejections have no such limit, so a category that's full of duplicates may be read to its end. Stopping just when one museum's count reaches 50 is only tested.
 - **Failed calls.** If a call for a count, a page or an image fails for good, the draw stops. An image that's asked for is passed over only if its own address gives a 404 or 410, with no redirect, or it's an image of another kind than JPEG. So a JPEG that's cut short is never passed over. Knowing the other kinds by their first bytes, and noticing a reply that's malformed, are only tested.
 - **Publishing.** A draw's folder gets its real name only after it's synced, and not if a page, an image or its history couldn't be put in it. What that leaves after a crash is only tested.
 

@@ -73,7 +73,8 @@ pub data MuseumFailure { museum: Museum, message: Text }
 // its catalog.
 const streak_limit = 50
 
-// How many of each museum's works couldn't be used since its last pick, in any category.
+// How many of each museum's works couldn't be used since its last pick, in any category. Each work
+// that was dealt before takes one off, since a used-up category has no picks left to end a streak.
 type Streaks { cleveland: Streak = 0, chicago: Streak = 0 }
 type Streak = Int where 0 <= it < streak_limit
 
@@ -92,7 +93,8 @@ fn Streaks.note(edit self, museum: Museum, rejection: Rejection?) {
       museum,
       message: "{streak_limit} of its works running couldn't be used",
     }
-    some(:dealt_before | :duplicate | :other_period | :skipped) => {}
+    some(:dealt_before) => streak = max(streak - 1, 0)
+    some(:duplicate | :other_period | :skipped) => {}
   }
 }
 
@@ -231,6 +233,10 @@ spec fn unusable(tally: Tally) -> Int {
   tally.rejected.count(rejection => rejection is :unclear_terms | :no_image)
 }
 
+spec fn dealt_before(tally: Tally) -> Int {
+  tally.rejected.count(rejection => rejection is :dealt_before)
+}
+
 // Draws for the category at `index` until it's full or has no positions left.
 fn Museums.fill<E>(
   self,
@@ -249,9 +255,10 @@ fn Museums.fill<E>(
     result.picked + result.rejected.size == result.listed
   }
 
-  // Each unusable work adds to a streak, and only a pick ends one.
+  // Each unusable work adds to a streak. A pick ends one, and a work dealt before takes one off.
   claim if succeeds {
-    (old streaks).total() + unusable(result) <= 49 * result.picked + streaks.total()
+    (old streaks).total() + unusable(result)
+      <= 49 * result.picked + dealt_before(result) + streaks.total()
   }
 
   // What's listed is all that both museums counted.
@@ -283,7 +290,8 @@ fn Museums.fill<E>(
   var undrawn = Positions.new(listed), rng = random.stream(plan.seed, index + 1)
   while tally.picked < plan.wanted {
     invariant tally.picked + tally.rejected.size == undrawn.drawn
-    invariant (old streaks).total() + unusable(tally) <= 49 * tally.picked + streaks.total()
+    invariant (old streaks).total() + unusable(tally)
+      <= 49 * tally.picked + dealt_before(tally) + streaks.total()
     invariant adds_to(old accepted, accepted, index, category)
     invariant if leaves_out(old accepted, plan.skipped) { leaves_out(accepted, plan.skipped) }
     invariant web.Client.get never failed and service.fetch_jpeg never failed
@@ -352,10 +360,11 @@ pub fn Museums.draw<E>(self, plan: Plan, keep_image: fn(Str, [u8]) fails E) -> D
   }
 
   // However large the catalogs are, it wades through no more than 49 unusable works before each
-  // pick, and 49 after each museum's last.
+  // pick, 49 after each museum's last, and one for each work that it rejects as dealt before.
   claim if succeeds {
     result.tallies.sum(tally => unusable(tally))
       <= 49 * (result.tallies.sum(tally => tally.picked) + 2)
+        + result.tallies.sum(tally => dealt_before(tally))
   }
 
   // A search, a page or an image that fails stops the draw, since to go on would change it.
@@ -369,7 +378,9 @@ pub fn Museums.draw<E>(self, plan: Plan, keep_image: fn(Str, [u8]) fails E) -> D
     invariant every at, tally in tallies { deal.share(accepted.all, at) == tally.picked }
     invariant every pick in accepted.all { is_in_its_period(pick, tallies) }
     invariant tallies.sum(tally => unusable(tally))
-      <= 49 * tallies.sum(tally => tally.picked) + streaks.total()
+      <= 49 * tallies.sum(tally => tally.picked)
+        + tallies.sum(tally => dealt_before(tally))
+        + streaks.total()
 
     Log.line(
       "Drawing {index + 1} of {plan.categories.size}: {system.unquoted_line(category.title())}"

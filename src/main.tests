@@ -1163,12 +1163,18 @@ test "works that were dealt before don't count toward the fifty" {
   })
 }
 
-test "works that were dealt before don't reset the fifty" {
-  (lost, exit_code) = each((49, 1), (50, 3))
-  with_museums(prints("b", 20, first_id: 100), [], () => {
-    expect draw_for("pair", 1, "--each 10").exit_code == 0
-    Peers.cleveland += lost_prints(lost)
-    expect draw_for("pair", 2, "--after out/draw-1").exit_code == exit_code
+test "each work that was dealt before takes just one off the fifty, and never goes below zero" {
+  (lost_first, most_lost_later) = each((49, 20), (5, 49))
+  (extra, exit_code) = each((0, 1), (1, 3))
+  paintings = prints("b", 20, first_id: 100).map(it => Item { ..it, kind: "Painting" })
+  with_museums(paintings, [], () => {
+    expect draw_for("pair", 1, "--each 10 --medium painting").stdout.contains(": 20 of 20, ")
+
+    // The drawings come first, then the paintings, and then the prints.
+    Peers.cleveland += lost_prints(lost_first).map(it => Item { ..it, kind: "Drawing" })
+    Peers.cleveland += lost_prints(most_lost_later + extra)
+    run = draw_for("pair", 2, "--after out/draw-1 --medium drawing --medium painting")
+    expect run.exit_code == exit_code
   })
 }
 
