@@ -789,6 +789,27 @@ test "any outage at any image stops the draw or leaves its files as they'd have 
   })
 }
 
+test "a 503 at every other call changes no file, and only five in a row stop the draw" {
+  last_image_failures = each(1, 4, 5)
+  with_museums(prints("a", 100), [], () => {
+    expect run_command("pair calm --seed 1 {early_prints} --each 50").exit_code == 0
+    for image in 0..99 { Peers.mishaps[2 * image] = FakeResponse { status: 503 } }
+    for failure in 0..last_image_failures {
+      Peers.mishaps[2 * 99 + failure] = FakeResponse { status: 503 }
+    }
+
+    last_image = Peers.images_asked[99]
+    Peers.images_asked = []
+    run = run_command("{pair_draw} --each 50")
+    if last_image_failures < 5 {
+      expect run.exit_code == 0 and files_in("out") == files_in("calm")
+    } else {
+      check_stopped(run, cleveland_title)
+      expect Peers.images_asked.count(image => image == last_image) == 5
+    }
+  })
+}
+
 // ## A changing order
 
 test "a record that's on two pages stops the draw, and a steady order fills it" {
