@@ -26,7 +26,8 @@ Is it acceptable that someone who has a history can check a guessed name against
 - A caption names all of a work's makers, but only the first is compared.
 - Duplicates are looked for within a draw and those that it follows. Any other draw may repeat a work.
 - An image is unusable if it has no valid address on the museum's image host, if that address itself gives a 404 or 410, or if its bytes begin as a PNG, GIF, WebP or TIFF does, whatever its label.
-- Any other reply that isn't a whole JPEG stops the draw, after at least five tries if the trouble looks temporary. So does a 404 or 410 after a redirect, even one that leads back to the image's own address.
+- Any other reply that isn't a whole JPEG stops the draw. So does a 404 or 410 after a redirect, even one that leads back to the image's own address.
+- If the trouble looks temporary, a count, a page or an image gets at least five tries, however many other calls have failed. It gets fewer if the museum asks for waits that would take the call past five minutes.
 - Up to three redirects are followed, if they stay on the image host and below its path. Any other redirect stops the draw, and so does an image over 16 MB.
 - A mirror of Cleveland's images has the same paths as the museum's own host.
 - A page that disagrees with its museum's count stops the draw.

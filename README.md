@@ -123,6 +123,7 @@ These rules are proved, and each names any gap of its own:
 ## What's only tested
 - The folders, pages and report show the draw that was made, with the right names, categories, captions and credits. On generated collections they're compared with a plain draw (src/plain_draw.tests), which also notices if a change gives an old seed new sets.
 - The same seed gives the same files, even on a bad network. A redirect to a 404, or a page in an image's place, stops the draw.
+- Every count, page and image gets five tries if the trouble looks temporary, however many other calls have failed. `PROGRAM=tmp/fairdraw slow/flaky.py` tries a flaky host in real time, which takes over a minute.
 - The files are the same wherever the histories are kept, and in whatever order or however often they're named. A followed draw is left as it was.
 - A history with names gives the same files as the same history with aliases. The refusal of a damaged one quotes no name.
 - Following a year of 40 draws for 30 students adds less than a second, with either kind of history.

@@ -53,9 +53,10 @@ test "every count, page and image gets five tries, however many other calls have
 
   replies = good_replies(museum).flat_map(good => troubles.map(it => it.reply()) + [good])
   with Http = web.FakeHttp { replies } {
-    // This is the answer for a site whose earlier failures have used up its budget of retries.
-    for _ in replies { Http.count_try.answer_next(false) }
     museums = Museums { cleveland: cleveland.configured(), chicago: chicago.configured() }
     expect museums.draw(plan, (_, _) => {}).hands[0].size == 1
+
+    // No try is counted against a budget that other calls could have used up.
+    expect Http.count_try never called
   }
 }

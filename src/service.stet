@@ -25,6 +25,7 @@ pub fn client(address: Url, max_rate: rate_limit.WindowLimit? = none) -> web.Cli
       first_delay: 1s,
       max_delay: 15s,
       time_limit: 5m,
+      budget: false,  // With a budget, earlier failures would use up this call's tries.
     },
     max_rate,
   }
