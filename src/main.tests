@@ -1562,3 +1562,50 @@ test "whatever the students are called, only the aliases' digits differ" (new: T
       == without_aliases(text_in("out/draw-3", "history.json"))
   })
 }
+
+// ## Spellings of a name
+
+// Has only the print that week 20 deals, and the three that week 2 does.
+fn with_four_prints(scene: fn()) {
+  with_museums(prints("a", 3) + [Item { id: 4, title: "Owl", year: 1700, image: "owl" }], [], scene)
+}
+
+// Gives this student two prints, and Bo one, in FOLDER/draw-2.
+fn draw_week_2(student: Str, folder: Str) {
+  write_file("class", "{student}\nBo\n")
+  expect run_command("class {folder} --seed 2 --each 2 {early_prints}").exit_code == 1
+  expect works_in("{folder}/draw-2").size == 3 and works_in("{folder}/draw-2/02-bo").size == 1
+}
+
+fn check_bo_is_next(student: Str, followed: Str) {
+  write_file("class", "{student}\nBo\n")
+  run = run_command("class next --seed 20 --medium print --period 1600..1799 --after {followed}")
+  expect run.exit_code == 1 and works_in("next/draw-20/02-bo") == ["cleveland-4"]
+}
+
+test "a student with a Turkish name keeps her works when it's typed in capitals" {
+  (was, is_now) = each(("Işık Yılmaz", "IŞIK YILMAZ"), ("Ali Demir", "ALİ DEMİR"))
+  with_four_prints(() => {
+    draw_week_2(was, "out")
+    check_bo_is_next(is_now, "out/draw-2")
+  })
+}
+
+// A roster that's accepted gets as far as finding its seed taken.
+fn check_roster(roster: Str, exit_code: Int, message: Str) {
+  with_museums([], [], () => {
+    write_file("class", roster)
+    write_file("sets/draw-1/report.txt", "Seed 1, 2 students\n")
+    run = run_command("class sets --seed 1")
+    expect run.exit_code == exit_code and run.stdout == "" and run.stderr.contains(message)
+  })
+}
+
+test "a roster can't repeat a Turkish name in capitals, but its other accents still count" {
+  (roster, exit_code, message) = each(
+    ("Işık Yılmaz\nIŞIK YILMAZ\n", 2, "repeats"),
+    ("Ali Demir\nBo\nALİ DEMİR\n", 2, "repeats"),
+    ("Işık\nIsik\n", 4, "draw-1"),
+  )
+  check_roster(roster, exit_code, message)
+}
