@@ -2,6 +2,7 @@
 import json
 import random
 import tasks
+import unicode
 import server/scenarios {
   Behavior, FakeResponse, Peers, checkpoint, main_host, max_per_minute, peer_address, run_command,
   set_peer, set_peer_behavior, write_file,
@@ -1346,6 +1347,16 @@ test "draws that follow any others, for any rosters and categories, are plain dr
 // How many prints and drawings the museum gains before each week's draw.
 type Gains = List<(Few, Few)> where it.size <= 6
 
+// Writes each letter in either case, by English rules or by Turkish ones.
+fn recased(text: Str, edit rng: random.Rng) -> Text {
+  text.char_list()
+    .map(char => match char {
+      'i' => ["i", "I", "ı", "İ"][rng.below(4)]
+      else => "{if rng.below(2) == 0 { unicode.upper_char(char) } else { char }}"
+    })
+    .join("")
+}
+
 test "through a term of shortages, no work repeats and no student falls two behind" (
   gains: Gains,
   world: Int,
@@ -1358,10 +1369,13 @@ test "through a term of shortages, no work repeats and no student falls two behi
         prints("d{week}-", new_drawings, 10 * week + 5).map(it => Item { ..it, kind: "Drawing" })
       Peers.cleveland += prints("p{week}-", new_prints, 10 * week) + drawings
       seed = u64(10 * rng.below(1000) + week)
+      write_file("class", recased("işik yilmaz\nali demir\nbo\n", edit rng))
       expect draw_for("class", seed, "--medium drawing {after}").exit_code <= 1
       after = "--after out/draw-{seed}"
 
-      hands = student_folders.map(folder => images_of("out/draw-{seed}", folder))
+      folders = ["01-isik-yilmaz", "02-ali-demir", "03-bo"]
+      hands = folders.map(folder => images_of("out/draw-{seed}", folder))
+      expect hands.sum(hand => hand.size) == works_in("out/draw-{seed}").size
       for seat, hand in hands {
         totals[seat] += hand.size
         for image in hand { expect dealt.add(image) }

@@ -34,3 +34,35 @@ test "a roster needs a name, and can't repeat one" {
   expect parse(each("", " \n\n")) fails Problem.empty
   expect parse("Ann\n\nBo\nANN") fails Problem.repeated(4)
 }
+
+table Letter | written: Str | meant: Str {
+  small      | "i"          | "i"
+  capital    | "I"          | "i"
+  dotless    | "ı"          | "i"
+  dotted     | "İ"          | "i"
+  loose_dot  | "I\u{307}"   | "i"
+  acute      | "Í"          | "í"
+  bare_acute | "ı\u{301}"   | "í"
+  below      | "ị"          | "ị"
+  both_dots  | "İ\u{323}"   | "ị"
+  z          | "z"          | "z"
+  dotted_z   | "Z\u{307}"   | "ż"
+  hyphen     | "-"          | "-"
+  space      | " "          | " "
+}
+
+test "a name repeats another just when they have the same letters, however they're written" (
+  start: List<Letter>,
+) {
+  for one in Letter.all {
+    for other in Letter.all {
+      first = "A{start.map(it => it.written).join("")}{one.written}a"
+      second = "a{start.map(it => it.meant).join("")}{other.written}A"
+      if one.meant == other.meant {
+        expect parse("{first}\n{second}") fails Problem.repeated(2)
+      } else {
+        expect parse("{first}\n{second}").size == 2
+      }
+    }
+  }
+}
