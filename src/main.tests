@@ -1563,7 +1563,7 @@ fn without_aliases(saved: Str) -> Text {
   saved.split_text(`"alias":"`).map(part => part.trim_chars(ascii_set("0123456789"))).join("")
 }
 
-test "whatever the students are called, only the aliases' digits differ" (new: Text, left: Text) {
+fn check_only_digits_differ(new: Str, left: Str) {
   with_museums(prints("a", 9), [], () => {
     write_named_histories()
     expect draw_for("pair", 3, "--after last-week").exit_code == 0
@@ -1576,6 +1576,12 @@ test "whatever the students are called, only the aliases' digits differ" (new: T
       == without_aliases(text_in("out/draw-3", "history.json"))
   })
 }
+
+test "whatever the students are called, only the aliases' digits differ" (new: Text, left: Text) {
+  check_only_digits_differ(new, left)
+}
+
+test "a history doesn't show whose name has a Turkish I" { check_only_digits_differ("lİ", "Işık") }
 
 // ## Spellings of a name
 
@@ -1602,6 +1608,54 @@ test "a student with a Turkish name keeps her works when it's typed in capitals"
   with_four_prints(() => {
     draw_week_2(was, "out")
     check_bo_is_next(is_now, "out/draw-2")
+  })
+}
+
+// Puts Işık Yılmaz's week 2 in fresh/draw-2, and in older/ and named/ as earlier builds saved it.
+fn write_each_form_of_week_2() {
+  draw_week_2("Işık Yılmaz", "fresh")
+  fresh = text_in("fresh/draw-2", "history.json")
+  older = fresh.replace(between(fresh, `"alias":"`, `"`)[0], "15604946520082495044")
+  named = older
+    .replace(`"stet_version":2,`, "")
+    .replace(`"alias":"15604946520082495044"`, `"student":"Işık Yılmaz"`)
+    .replace(`"alias":"16121495812640063917"`, `"student":"Bo"`)
+  write_file("older/history.json", older)
+  write_file("named/history.json", named)
+}
+
+const forms_of_week_2: List<Text> = ["fresh/draw-2", "older", "named"]
+
+fn followed_in(draw: Str) -> Int {
+  json.parse(text_in(draw, "history.json")).at("followed").items().count()
+}
+
+test "a draw with a Turkish name is handed on once and still counts, whichever builds saved it" {
+  (one, other) = (each(forms_of_week_2), each(forms_of_week_2))
+  with_four_prints(() => {
+    write_each_form_of_week_2()
+
+    // She isn't in these rosters, and by draw 5 no history has her name either.
+    expect draw_for("pair", 3, "--after {one}").exit_code == 1
+    expect draw_for("pair", 4, "--after {other}").exit_code == 1
+    expect draw_for("pair", 5, "--after out/draw-3 --after out/draw-4").exit_code == 1
+    expect followed_in("out/draw-5") == 3
+    check_bo_is_next("Işık Yılmaz", "out/draw-5")
+
+    expect draw_for("pair", 6, "--after {one} --after {other}").exit_code == 1
+    swapped = run_command("pair swapped --seed 6 {early_prints} --after {other} --after {one}")
+    expect swapped.exit_code == 1 and files_in("swapped/draw-6") == files_in("out/draw-6")
+    expect followed_in("out/draw-6") == 1
+  })
+}
+
+test "two classes' draws are both handed on, though they have the same seed and works" {
+  with_four_prints(() => {
+    write_each_form_of_week_2()
+    draw_week_2("İpek", "other")
+    run = draw_for("pair", 3, "--after other/draw-2 --after {each(forms_of_week_2)}")
+    expect run.exit_code == 1 and followed_in("out/draw-3") == 2
+    check_bo_is_next(each("Işık Yılmaz", "İpek"), "out/draw-3")
   })
 }
 
