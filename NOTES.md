@@ -13,7 +13,7 @@ Is it acceptable that someone who has a history can check a guessed name against
 7. A draw is saved whole or not at all, and never replaces an earlier one.
 8. A skipped work is never dealt.
 9. No draw deals a work, or a duplicate of one, that was dealt in a draw that it follows, directly or not, whether or not that draw's history has names.
-10. If a class stays the same and each of its draws follows the last, students' totals differ by at most one.
+10. If a class stays the same and each of its draws follows the last, students' totals differ by at most one, whatever the case of their names. An alias from before I, İ, ı and i were one letter need only match the spellings that it did then.
 11. A followed draw is only read.
 12. No newly saved history shows a student's name, whole or in part, whether it came from the roster or from an older history. Nor does the refusal of a history quote one.
 
@@ -36,7 +36,7 @@ Is it acceptable that someone who has a history can check a guessed name against
 - A short category isn't made up from another. The deal goes on round the class from one category to the next.
 - The deal begins with those who have had the fewest works. Among those who have had equally many, the seed chooses the first, each with the same chance, and the rest follow round the roster. Nobody gets more than one extra work in a draw to catch up.
 - A student's earlier works are counted by their records. One that two unrelated draws both gave them counts once, even if its title or image had changed, and two records that are duplicates count as two.
-- A history with names counts toward taking turns just as one with aliases does. A draw that's told of in both kinds is handed on once.
+- A history with names counts toward taking turns just as one with aliases does. A draw that several histories tell of, in any of their forms, is handed on once.
 - Different draws that have the same seed can all be followed, even by another with that seed.
 - If several of the named histories can't be used, the first is reported.
 - A DRAW that's a link inside OUT to a folder outside it can't be read. Name the folder itself.

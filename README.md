@@ -45,7 +45,7 @@ In the second week, follow the first:
 
     tmp/fairdraw class.txt sets --seed 43 --after sets/draw-42
 
-A work that was dealt in a followed draw is rejected as "dealt before" and replaced, and so is a duplicate of one. If a shortage makes some sets one work larger, those go to the students who have had the fewest works, and the seed settles ties. Students are matched by name, ignoring case, so the roster's order may change, and so may the categories. Skips aren't handed on. The summary names every draw that was followed, as in `After draw-42`.
+A work that was dealt in a followed draw is rejected as "dealt before" and replaced, and so is a duplicate of one. If a shortage makes some sets one work larger, those go to the students who have had the fewest works, and the seed settles ties. Students are matched by name, ignoring case, so the roster's order may change, and so may the categories. I, İ, ı and i are one letter, but other accents, punctuation and inner spaces count, so Işık and Isik are two students. Skips aren't handed on. The summary names every draw that was followed, as in `After draw-42`.
 
 For a late student, draw for a roster of one after the latest draw, and follow that one next week. The others stay in its history:
 
@@ -74,7 +74,7 @@ Then send her sets/draw-46/history.json, which has both classes' works. Send not
 | A student's folder | **Yes,** in the folder's name and in its index.html |
 | A history.json from before aliases were added | **Yes.** You can tell one by the word `"student":` in it |
 
-An older history can still be followed, alone or with new ones. It's left as it is, and the new draw's history has aliases in place of its names, so share that one. An older build of fairdraw refuses a new history as damaged.
+An older history can still be followed, alone or with new ones. It's left as it is, and the new draw's history has aliases in place of its names, so share that one. A build from before aliases refuses a new history as damaged. One from before I, İ, ı and i became one letter follows it, but can miss the turns of a student with an ı or İ.
 
 **Someone who has only the history can still learn:**
 - The seed of each draw in it, and every work that was dealt, with its artist and title.
@@ -89,6 +89,7 @@ An older history can still be followed, alone or with new ones. It's left as it 
 - A redirect is followed only below the images' path on their host, which for Chicago is /iiif/2. Any other stops the draw.
 - A history that has been edited, and still has a history's form, is taken at its word.
 - If your class and one that you follow each have a student of the same name, they count as one in taking turns, so yours may miss extra works. A middle initial in one roster, from the start of term, keeps them apart.
+- An alias that was saved before I, İ, ı and i became one letter still counts for the spellings that it did, but may not for others, even after it's been handed on. Works that were saved then for Işık don't count for IŞIK, so keep such a name as it was typed. A history with names counts for every spelling.
 
 Both clients were written from memory of the published APIs. They assume that:
 - Cleveland returns a search in the same order each time. No order is asked for.
@@ -126,6 +127,7 @@ These rules are proved, and each names any gap of its own:
 - Every count, page and image gets five tries if the trouble looks temporary, however many other calls have failed. `PROGRAM=tmp/fairdraw slow/flaky.py` tries a flaky host in real time, which takes over a minute.
 - The files are the same wherever the histories are kept, and in whatever order or however often they're named. A followed draw is left as it was.
 - A history with names gives the same files as the same history with aliases. The refusal of a damaged one quotes no name.
+- A draw that several histories tell of is handed on once, whichever builds saved them.
 - Following a year of 40 draws for 30 students adds less than a second, with either kind of history.
 - A record at two positions stops the draw, and one in two searches doesn't.
 - An image that stops the draw is explained in plain words, with how to skip it.

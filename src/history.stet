@@ -21,14 +21,41 @@ pub fn Dealt.name(self) -> Text? { works.shared_name(@artist, @title) }
 // Two draws may have the same seed, so it takes the works to tell them apart.
 pub data PastDraw is Json { seed: u64, works: List<Dealt> }
 
-// An alias only stands for a student in the draws that have its seed.
-data Recipient { seed: u64, alias: Alias }
-
-fn Recipient.of(student: Str, seed: u64) -> Recipient {
-  Recipient { seed, alias: aliases.of(student, seed) }
+// It has the same works, each under the same alias or the one that replaces it.
+pub spec fn stands_for(newer: PastDraw, older: PastDraw) -> Bool {
+  newer.seed == older.seed
+    and newer.works.size == older.works.size
+    and every at, was in older.works { newer.works[at].stands_for(was) }
 }
 
-// All the draws that a new one follows, each once.
+fn Dealt.stands_for(self, older: Dealt) -> Bool {
+  self == Dealt { ..older, alias: @alias }
+    and (@alias == older.alias or aliases.replaces(@alias, older.alias))
+}
+
+fn PastDraw.replaces(self, older: PastDraw) -> Bool {
+  claim result == (self != older and stands_for(self, older))
+
+  if @seed != older.seed or @works.size != older.works.size or self == older { return false }
+  for at, was in older.works {
+    if not @works[at].stands_for(was) { return false }
+  }
+
+  true
+}
+
+// An alias only stands for a student in the draws that have its seed.
+data Recipient { seed: u64, stem: i128 }
+
+fn Recipient.of(student: Str, seed: u64) -> Recipient {
+  Recipient { seed, stem: aliases.stem(aliases.of(student, seed)) }
+}
+
+fn Recipient.former(student: Str, seed: u64) -> Recipient {
+  Recipient { seed, stem: aliases.stem(aliases.former(student, seed)) }
+}
+
+// All the draws that a new one follows. One may be here both with and without former aliases.
 pub type History {
   pub readonly draws: Set<PastDraw> = Set(),
   pub readonly records: Set<RecordId> = Set(),
@@ -61,7 +88,7 @@ pub type History {
     }
   }
 
-  // An alias is credited with just the records that were dealt under it.
+  // An alias's stem is credited with just the records that were dealt under it.
   claim every key: Recipient {
     every id: RecordId {
       is_credited(@by_student, key, id)
@@ -79,7 +106,7 @@ spec fn is_credited(
 
 spec fn gives(seed: u64, dealt: [Dealt], key: Recipient, id: RecordId) -> Bool {
   any work in dealt {
-    key.seed == seed and key.alias == work.alias and work.record_id() == id
+    key.seed == seed and key.stem == aliases.stem(work.alias) and work.record_id() == id
   }
 }
 
@@ -121,7 +148,7 @@ pub fn History.add(edit self, draw: PastDraw) {
     @records.add(dealt.record_id())
     @image_hashes.add(dealt.image_hash)
     if dealt.name() is some(name) { @names.add(name) }
-    recipient = Recipient { seed: draw.seed, alias: dealt.alias }
+    recipient = Recipient { seed: draw.seed, stem: aliases.stem(dealt.alias) }
     @by_student.get_or_insert(recipient, Set()).add(dealt.record_id())
   }
 
@@ -129,7 +156,8 @@ pub fn History.add(edit self, draw: PastDraw) {
 }
 
 fn History.records_had(self, student: Str) -> Set<RecordId> {
-  // A student has had just the records that each draw dealt under their alias for its seed.
+  // A student has had just the records that each draw dealt under their alias for its seed, or
+  // their former one.
   claim every draw in @draws {
     if Recipient.of(student, draw.seed) returns key {
       every id: RecordId {
@@ -138,9 +166,20 @@ fn History.records_had(self, student: Str) -> Set<RecordId> {
     }
   }
 
+  claim every draw in @draws {
+    if Recipient.former(student, draw.seed) returns key {
+      every id: RecordId {
+        if gives(draw.seed, draw.works, key, id) { result.has(id) }
+      }
+    }
+  }
+
   claim every id in result {
     any draw in @draws {
-      if Recipient.of(student, draw.seed) returns key { gives(draw.seed, draw.works, key, id) }
+      if Recipient.of(student, draw.seed) returns key
+          and Recipient.former(student, draw.seed) returns former {
+        gives(draw.seed, draw.works, key, id) or gives(draw.seed, draw.works, former, id)
+      }
     }
   }
 
@@ -148,11 +187,14 @@ fn History.records_had(self, student: Str) -> Set<RecordId> {
   for draw in @draws {
     invariant every id: RecordId {
       had.has(id) == any done in @draws {
-        not _rest.has(done) and is_credited(@by_student, Recipient.of(student, done.seed), id)
+        not _rest.has(done)
+          and (is_credited(@by_student, Recipient.of(student, done.seed), id)
+            or is_credited(@by_student, Recipient.former(student, done.seed), id))
       }
     }
 
     if @by_student.get(Recipient.of(student, draw.seed)) is some(own) { had.add_all(own) }
+    if @by_student.get(Recipient.former(student, draw.seed)) is some(own) { had.add_all(own) }
   }
 
   had
@@ -160,5 +202,28 @@ fn History.records_had(self, student: Str) -> Set<RecordId> {
 
 // A work counts once, however many of the draws gave it to this student.
 pub fn History.works_had(self, student: Str) -> Size { @records_had(student).size }
+
+fn not_replaced(draws: [PastDraw], others: [PastDraw]) -> List<PastDraw> {
+  claim every draw: PastDraw {
+    result.has(draw)
+      == (draws.has(draw)
+        and every other in others { other == draw or not stands_for(other, draw) })
+  }
+
+  draws.filter(draw => not others.any(other => other.replaces(draw)))
+}
+
+// Leaves out a draw that has former aliases, if it's also here with those that replace them.
+pub fn History.draws_to_hand_on(self) -> List<PastDraw> {
+  claim every draw in result { @draws.has(draw) }
+  claim every draw in @draws {
+    result.has(draw) or any newer in result { stands_for(newer, draw) }
+  }
+
+  // Only a draw that's sure to stay may take another's place.
+  draws = @draws.keys()
+  newest = not_replaced(draws, draws)
+  not_replaced(draws, newest)
+}
 
 pub fn History.seeds(self) -> List<u64> { Set.of(@draws.map(draw => draw.seed)).keys().sorted() }

@@ -113,14 +113,18 @@ pub fn entry(seed: u64, students: [Student], hands: [List<Pick>]) -> PastDraw {
 
 // The followed draws are sorted, so that the order in which they were named leaves no trace.
 pub fn encode(draw: PastDraw, earlier: History) -> Text {
-  // The file holds this draw and just those that it follows.
+  // The file holds this draw and just those that it follows. One is left out only for another that
+  // stands for it.
   claim any saved: Saved {
     json.spells(result, saved)
       and saved.draw == draw
-      and every past: PastDraw { saved.followed.has(past) == earlier.draws.has(past) }
+      and (every past in saved.followed { earlier.draws.has(past) })
+      and every past in earlier.draws {
+        saved.followed.has(past) or any newer in saved.followed { history.stands_for(newer, past) }
+      }
   }
 
-  followed = earlier.draws.keys().sorted_by(past => (past.seed, json.encode(past)))
+  followed = earlier.draws_to_hand_on().sorted_by(past => (past.seed, json.encode(past)))
   json.encode(Saved { draw, followed })
 }
 

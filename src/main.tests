@@ -1649,6 +1649,14 @@ test "a draw with a Turkish name is handed on once and still counts, whichever b
   })
 }
 
+test "a history with names counts for any spelling of one, and still does once it's handed on" {
+  with_four_prints(() => {
+    write_each_form_of_week_2()
+    expect draw_for("pair", 3, "--after named {each("", "--after older")}").exit_code == 1
+    check_bo_is_next(each("IŞIK YILMAZ", "İŞİK YİLMAZ"), each("named", "out/draw-3"))
+  })
+}
+
 test "two classes' draws are both handed on, though they have the same seed and works" {
   with_four_prints(() => {
     write_each_form_of_week_2()

@@ -16,7 +16,22 @@ pub Problem is Shown {
 }
 
 // Two names are one student's if they have the same key, in one roster or from draw to draw.
-pub fn key(name: Str) -> Text { unicode.name_key(name) }
+// Turkish pairs I with ı, and İ with i, so all four are one letter.
+pub fn key(name: Str) -> Text {
+  var letters = "", is_on_i = false
+  for char in unicode.nfd(former_key(name)).replace("ı", "i").chars {
+    if is_on_i and char == dot_above { continue }
+    if unicode.category(char) != :nonspacing_mark { is_on_i = char == 'i' }
+    letters.push_char(char)
+  }
+
+  unicode.nfc(letters)
+}
+
+const dot_above = '\u{307}'
+
+// Older histories' aliases were made from this, in which ı and İ are letters of their own.
+pub fn former_key(name: Str) -> Text { unicode.name_key(name) }
 
 pub fn parse(text: Str) -> List<Student> {
   claim if succeeds { not result.is_empty() }
