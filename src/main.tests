@@ -1685,3 +1685,25 @@ test "a roster can't repeat a Turkish name in capitals, but its other accents st
   )
   check_roster(roster, exit_code, message)
 }
+
+test "a line with only a Braille blank, a NUL or a Ctrl-Z isn't a student" {
+  (roster, exit_code, message) =
+    each(("\u{2800}\n \0\n\u{1a}", 2, "names"), ("Ann\n\u{2800}\n\u{2800}\nBo\n", 4, "draw-1"))
+  check_roster(roster, exit_code, message)
+}
+
+test "a joiner at the end of a name doesn't make it another student's" {
+  check_roster("രാമന്\u{200d}\nരാമന്\n", 2, "repeats")
+}
+
+test "a name keeps its last joiner or variation selector, on its page and in the report" {
+  with_museums(prints("a", 10), [], () => {
+    write_file("class", "രാമന്\u{200d}\n\u{2800}\n辻\u{e0100}\n")
+    run = draw_for("class", 1)
+    expect run.exit_code == 0 and run.stdout.starts_with("Seed 1, 2 students\n")
+    for (name, folder) in [("രാമന്\u{200d}", "01-രാമന്"), ("辻\u{e0100}", "02-辻")] {
+      expect text_in("out/draw-1/{folder}", "index.html").contains("<h1>Study set for {name}</h1>")
+      expect text_in("out/draw-1", "report.txt").contains("\n{name}\n")
+    }
+  })
+}
