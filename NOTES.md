@@ -43,5 +43,7 @@ Is it acceptable that someone who has a history can check a guessed name against
 - To repeat a draw, keep the roster in the same order and use the same options. The order of the options doesn't matter.
 - In `--skip`, zeros before a number are dropped, and a number of 2^63 or more, which no record can have, is refused.
 - A skipped record that's listed twice in one search still stops the draw.
-- A roster is UTF-8. Lines that look blank are skipped, and an empty roster or a repeated name, in any case, is refused.
+- A roster is UTF-8. A line is skipped if it has only spaces, invisible characters, control characters and Braille blanks. An empty roster or a repeated name, in any case, is refused.
+- Spaces and invisible characters are trimmed from a name's ends, except for one joiner, non-joiner or variation selector that directly follows its last visible character. That stays on the page and in the report, but doesn't make another student or change the folder's name.
+- A control character or a Braille blank on a line with a name is part of that name, even at its end.
 - A run that's killed leaves OUT/.unfinished-draw, which isn't a saved draw. The next run removes it, even if `--after` names it.

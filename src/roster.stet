@@ -31,15 +31,43 @@ pub fn key(name: Str) -> Text {
 const dot_above = '\u{307}'
 
 // Older histories' aliases were made from this, in which ı and İ are letters of their own.
-pub fn former_key(name: Str) -> Text { unicode.name_key(name) }
+pub fn former_key(name: Str) -> Text { unicode.name_key(unicode.trim_where(name, is_padding)) }
+
+fn is_padding(char: Char) -> Bool { char.is_space() or unicode.is_default_ignorable(char) }
+
+const braille_blank = '\u{2800}'
+
+fn is_visible(char: Char) -> Bool {
+  not is_padding(char) and unicode.category(char) != :control and char != braille_blank
+}
+
+// These are the non-joiner, the joiner and the variation selectors.
+fn shapes_letter(char: Char) -> Bool {
+  char is '\u{200c}' | '\u{200d}'
+    or char is '\u{180b}'..='\u{180d}' | '\u{180f}'
+    or char is '\u{fe00}'..='\u{fe0f}' | '\u{e0100}'..='\u{e01ef}'
+}
+
+// Returns none if the line looks blank.
+fn name_on(line: Str) -> Text? {
+  if not line.chars.any(is_visible) { return none }
+
+  (_, unindented) = unicode.split_prefix_where(line, is_padding)
+  (name, padding) = unicode.split_suffix_where(unindented, is_padding)
+  ends_visibly = name.chars.last() is some(last) and is_visible(last)
+  if ends_visibly and padding.chars.first() is some(next) and shapes_letter(next) {
+    return "{name}{next}"
+  }
+
+  name
+}
 
 pub fn parse(text: Str) -> List<Student> {
   claim if succeeds { not result.is_empty() }
 
   var students = List<Student>(), seen = Set<Text>()
   for index, line in text.replace("\r\n", "\n").replace("\r", "\n").lines() {
-    name = unicode.trim_where(line, char => char.is_space() or unicode.is_default_ignorable(char))
-    if name.is_empty() { continue }
+    name = name_on(line) else continue
     if not seen.add(key(name)) { fail Problem.repeated(index + 1) }
     students.push(Student { name, folder: folder_name(students.size + 1, name) })
   }
