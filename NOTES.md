@@ -1,8 +1,5 @@
 # Notes
 
-## Open question
-Is it acceptable that someone who has a history can check a guessed name against it? A history gives each student an alias, which can't be decoded. But taking turns (rule 10) means finding a student by name from that file alone, and whatever the program can do with a roster, anyone can do with a list of likely names. To stop that would take a secret that the teacher keeps beside her histories, or a second file to share that has only the works. The ticket asks for neither, so README.md states the limit.
-
 ## Rules that must always hold
 1. No work goes to two students, or twice to one.
 2. A work with unclear reuse terms is never included.
@@ -13,9 +10,9 @@ Is it acceptable that someone who has a history can check a guessed name against
 7. A draw is saved whole or not at all, and never replaces an earlier one.
 8. A skipped work is never dealt.
 9. No draw deals a work, or a duplicate of one, that was dealt in a draw that it follows, directly or not, whether or not that draw's history has names.
-10. If a class stays the same and each of its draws follows the last, students' totals differ by at most one, whatever the case of their names. An alias from before I, İ, ı and i were one letter need only match the spellings that it did then.
+10. If a class stays the same and each of its draws follows the last, students' totals differ by at most one, whatever the case of their names. The exception is a student with a namesake in a followed class, since the two count as one. And an alias from before I, İ, ı and i were one letter need only match the spellings that it did then.
 11. A followed draw is only read.
-12. No newly saved history shows a student's name, whole or in part, whether it came from the roster or from an older history. Nor does the refusal of a history quote one.
+12. No newly saved history shows a student's name, whole or in part, whether it came from the roster or from an older history. Nor does the refusal of a history quote one. It's acceptable that a guessed name can be checked against a history.
 
 ## Other rules
 - Each listed work has the same chance, so the larger collection supplies more.

@@ -108,7 +108,7 @@ These rules are proved, and each names any gap of its own:
 - **No repeats.** In a draw, no two works have the same museum record, the same image file, or the same artist and title, whether they go to two students or to one. Two impressions of one print can still both be dealt, if they're anonymous, untitled or catalogued in different words. Telling that two images, artists or titles are the same is only tested.
 - **No repeats in a term.** No work in a draw repeats, in that sense, a work in the histories that it follows. A history that is made from those and the draw has all their works, and reads back the same. Replacing an older history's names loses no draw, and loses or changes no work. That this is the history that gets saved, and reading an older one, are only tested.
 - **No names in the history.** All that a new history has of a student's name is an alias, which is a number, whether the name came from the roster or from an older history. Making that number by SHA-256 is only tested. That it can't be decoded is assumed, and a guessed name can still be checked against it (see "Sharing a history").
-- **Taking turns.** Going by the count of each student's earlier works, a larger set never goes to one who has had more, and one who was at most a work ahead of another still is. Getting that count right, which takes matching a name to its aliases, is only tested. So are settling ties and the totals over a whole term.
+- **Taking turns.** Going by the count of each student's earlier works, a larger set never goes to one who has had more, and one who was at most a work ahead of another still is. Getting that count right, which takes matching a name to its aliases, is only tested. So are settling ties and the totals over a whole term. That no name matches another's alias is assumed, and the chance is about one in 500 billion for each pair in a draw.
 - **Refused histories.** If a history can't be read or is refused, the draw doesn't begin, and the output folder isn't opened. Telling that a file isn't a history is only tested.
 - **Reuse terms.** Every work in a draw was read as public domain. A record is read so just when it says CC0 or public domain, its field for a copyright notice is absent or blank, and no notice was found in its credit line. Finding one there, and asking the museums for those fields, are only tested.
 - **No false rejections.** A drawn work is turned away only if it's skipped, its terms are unclear, it's outside the period, it repeats an earlier pick or a work in the history, or no usable image was found for it. Looking for the image at the right address is only tested.
@@ -123,6 +123,7 @@ These rules are proved, and each names any gap of its own:
 
 ## What's only tested
 - The folders, pages and report show the draw that was made, with the right names, categories, captions and credits. On generated collections they're compared with a plain draw (src/plain_draw.tests), which also notices if a change gives an old seed new sets.
+- A roster's blank-looking lines are skipped, and a name keeps a joiner or a variation selector that shapes its last letter.
 - The same seed gives the same files, even on a bad network. A redirect to a 404, or a page in an image's place, stops the draw.
 - Every count, page and image gets five tries if the trouble looks temporary, however many other calls have failed. `PROGRAM=tmp/fairdraw slow/flaky.py` tries a flaky host in real time, which takes over a minute.
 - The files are the same wherever the histories are kept, and in whatever order or however often they're named. A followed draw is left as it was.
