@@ -21,16 +21,20 @@ pub fn Dealt.name(self) -> Text? { works.shared_name(@artist, @title) }
 // Two draws may have the same seed, so it takes the works to tell them apart.
 pub data PastDraw is Json { seed: u64, works: List<Dealt> }
 
+spec fn retells(newer: Dealt, older: Dealt) -> Bool {
+  newer.museum == older.museum
+    and newer.id == older.id
+    and newer.artist == older.artist
+    and newer.title == older.title
+    and newer.image_hash == older.image_hash
+    and (newer.alias == older.alias or aliases.replaces(newer.alias, older.alias))
+}
+
 // It has the same works, each under the same alias or the one that replaces it.
 pub spec fn stands_for(newer: PastDraw, older: PastDraw) -> Bool {
   newer.seed == older.seed
     and newer.works.size == older.works.size
-    and every at, was in older.works { newer.works[at].stands_for(was) }
-}
-
-fn Dealt.stands_for(self, older: Dealt) -> Bool {
-  self == Dealt { ..older, alias: @alias }
-    and (@alias == older.alias or aliases.replaces(@alias, older.alias))
+    and every at, was in older.works { retells(newer.works[at], was) }
 }
 
 fn PastDraw.replaces(self, older: PastDraw) -> Bool {
@@ -38,7 +42,9 @@ fn PastDraw.replaces(self, older: PastDraw) -> Bool {
 
   if @seed != older.seed or @works.size != older.works.size or self == older { return false }
   for at, was in older.works {
-    if not @works[at].stands_for(was) { return false }
+    alias = @works[at].alias
+    if @works[at] != (Dealt { ..was, alias }) { return false }
+    if alias != was.alias and not aliases.replaces(alias, was.alias) { return false }
   }
 
   true
