@@ -4,8 +4,8 @@ import random
 import tasks
 import unicode
 import server/scenarios {
-  Behavior, FakeResponse, Peers, checkpoint, main_host, max_per_minute, peer_address, run_command,
-  set_peer, set_peer_behavior, write_file,
+  Behavior, CommandResult, FakeResponse, Peers, checkpoint, main_host, max_per_minute, peer_address,
+  run_command, set_peer, set_peer_behavior, write_file,
 }
 import ./fake_museums { FakeMuseums, Item, prints }
 import ./plain_draw { Card, Request, Shelf }
@@ -28,6 +28,61 @@ fn with_museums(take in_cleveland: List<Item>, take in_chicago: List<Item>, scen
 
 const early_prints = "--period 1400..1599 --medium print"
 
+// Draws early prints into OUT/draw-SEED. Afterward, `Peers.images_asked` has only this run's calls.
+fn draw_for(roster: Str, seed: u64, options: Str = "", out: Str = "out") -> CommandResult {
+  Peers.images_asked = []
+  run_command("{roster} {out} --seed {seed} {early_prints} {options}")
+}
+
+// Returns every file below the folder, by its path from there.
+fn files_in(folder: Str) -> Map<Text, List<u8>> {
+  main_host().edit_disk(disk => {
+    var found = Map<Text, List<u8>>()
+    for path, contents in disk.files {
+      if path.strip_prefix("{folder}/") is some(rest) { found[rest] = contents }
+    }
+
+    found
+  })
+}
+
+fn text_in(folder: Str, name: Str) -> Text {
+  scenarios.read_file("{folder}/{name}") else panic("there's no such file")
+}
+
+// Returns the works in a draw's folder or a student's, such as "chicago-9", in order.
+fn works_in(folder: Str) -> List<Text> {
+  files_in(folder)
+    .filter_map((path, _) => (try path.split('/').last()).strip_suffix(".jpg").map(it => copy it))
+    .sorted()
+}
+
+// Returns what the images in a student's folder show.
+fn images_of(draw: Str, student: Str) -> List<Text> {
+  files_in("{draw}/{student}").filter_map((name, contents) => {
+    if name.ends_with(".jpg") { contents[6..contents.size - 2].utf8_lossy() } else { none }
+  })
+}
+
+const student_folders: List<Text> = ["01-ann", "02-bo", "03-cy"]
+
+// Returns each piece of the text that's between these marks.
+fn between(text: Str, start: Str, end: Str) -> List<Text> {
+  text.split_text(start).list()[1..].map(rest => copy rest.cut_text(end).0)
+}
+
+fn copy_history(from: Str, to: Str) {
+  write_file("{to}/history.json", text_in(from, "history.json"))
+}
+
+const cleveland_title = "The Cleveland Museum of Art"
+const chicago_title = "The Art Institute of Chicago"
+
+fn check_stopped(run: CommandResult, museum: Str, out: Str = "out") {
+  expect run.exit_code == 3 and run.stdout == "" and files_in(out).is_empty()
+  expect run.stderr.contains("fairdraw: {museum}: ")
+}
+
 test "rejected works are replaced, and a short category is reported" {
   in_cleveland: List<Item> = [
     Item { id: 1, title: "Hare", image: "hare" },
@@ -41,7 +96,7 @@ test "rejected works are replaced, and a short category is reported" {
     Item { id: 3, title: "Unseen", image: none },
   ]
   with_museums(in_cleveland, in_chicago, () => {
-    run = run_command("class out --seed 1 {early_prints}")
+    run = draw_for("class", 1)
     expect run.exit_code == 1
     expect run.stdout.starts_with("""
       Seed 1, 3 students
@@ -57,7 +112,7 @@ test "rejected works are replaced, and a short category is reported" {
 
 test "a few pages are enough for a large collection" {
   with_museums(prints("a", 3000), prints("b", 3000), () => {
-    run = run_command("class out --seed 1 {early_prints}")
+    run = draw_for("class", 1)
     expect run.exit_code == 0 and run.stdout.contains("3 of 3, drawn from 6,000 listed\n")
 
     // That's a page for each pick, and one record with each count.
@@ -65,21 +120,9 @@ test "a few pages are enough for a large collection" {
   })
 }
 
-// Returns every file below the folder, by its path from there.
-fn files_in(folder: Str) -> Map<Text, List<u8>> {
-  main_host().edit_disk(disk => {
-    var found = Map<Text, List<u8>>()
-    for path, contents in disk.files {
-      if path.strip_prefix("{folder}/") is some(rest) { found[rest] = contents }
-    }
-
-    found
-  })
-}
-
 test "each student gets a folder with a page and its images" {
   with_museums(prints("a", 2), prints("b", 1, first_id: 50), () => {
-    run = run_command("class out --seed 1 {early_prints}")
+    run = draw_for("class", 1)
     expect run.exit_code == 0
     expect run.stdout.ends_with("\nEvery category is filled.\n\nThe sets are in out/draw-1\n")
 
@@ -100,14 +143,10 @@ test "each student gets a folder with a page and its images" {
   })
 }
 
-fn text_in(folder: Str, name: Str) -> Text {
-  scenarios.read_file("{folder}/{name}") else panic("there's no such file")
-}
-
 test "a work that's marked as free but has a copyright notice is never dealt" {
   doubtful: List<Item> = [Item { id: 1, title: "Lent", image: "lent", notice: "© The Estate" }]
   with_museums(doubtful, doubtful, () => {
-    run = run_command("class out --seed 1 {early_prints}")
+    run = draw_for("class", 1)
     expect run.stdout.contains("0 of 3, drawn from 2 listed (rejected: 2 with unclear reuse terms)")
     expect Peers.images_sent.is_empty()
   })
@@ -121,7 +160,7 @@ test "a work with a copyright notice in its credit line is never dealt" {
   ]
   in_chicago = [Item { id: 1, title: "Fox", image: "fox", credit: "All Rights Reserved" }]
   with_museums(in_cleveland, in_chicago, () => {
-    run = run_command(pair_draw)
+    run = draw_for("pair", 1)
     expect works_in("out/draw-1") == ["cleveland-3"] and Peers.images_asked == ["stag"]
     expect run.exit_code == 1
     expect run.stdout.contains("1 of 2, drawn from 4 listed (rejected: 3 with unclear reuse terms)")
@@ -131,7 +170,7 @@ test "a work with a copyright notice in its credit line is never dealt" {
 test "every part of a caption and a credit gets from the museum to the page" {
   with_museums(prints("a", 1), prints("b", 1, first_id: 50), () => {
     write_file("class", "Ann\n")
-    expect run_command("class out --seed 1 --each 2 {early_prints}").exit_code == 0
+    expect draw_for("class", 1, "--each 2").exit_code == 0
     page = text_in("out/draw-1", "01-ann/index.html")
     expect page.contains("""
       <p><cite>a 0</cite>, c. 1500</p>
@@ -157,7 +196,7 @@ test "images are compared by all of their bytes, wherever they come from" {
     Item { id: 4, title: "Dusk", image: "{sky}2{sky}" },
   ]
   with_museums(items, [], () => {
-    run = run_command("class out --seed 1 --each 2 {early_prints}")
+    run = draw_for("class", 1, "--each 2")
     expect run.stdout.contains("3 of 6, drawn from 4 listed (rejected: 1 already picked)")
   })
 }
@@ -166,7 +205,7 @@ test "images are compared by all of their bytes, wherever they come from" {
 fn check_dealt_once(artist: Str) {
   print = Item { id: 1, title: "Hare", artist, image: "one" }
   with_museums([print], [Item { ..print, image: "other" }], () => {
-    run = run_command("class out --seed 1 {early_prints}")
+    run = draw_for("class", 1)
     expect run.stdout.contains("1 of 3, drawn from 2 listed (rejected: 1 already picked)")
   })
 }
@@ -193,17 +232,17 @@ test "a mirror of Cleveland's images is used, whichever of the two hosts a recor
   with_museums(prints("a", 3), [], () => {
     Peers.image_host =
       each("https://openaccess-cdn.clevelandart.org", peer_address("cleveland-images"))
-    run = run_command("class out --seed 1 {early_prints}")
+    run = draw_for("class", 1)
     expect run.stdout.contains("3 of 3, drawn from 3 listed\n") and Peers.images_sent.size == 3
   })
 }
 
 test "an earlier draw is never replaced" {
   with_museums(prints("a", 9), [], () => {
-    expect run_command("class out --seed 1 {early_prints}").exit_code == 0
+    expect draw_for("class", 1).exit_code == 0
     before = files_in("out")
     since = checkpoint()
-    run = run_command("class out --seed 1 --each 2 {early_prints}")
+    run = draw_for("class", 1, "--each 2")
     expect run.exit_code == 4 and run.stderr.contains("draw-1") and files_in("out") == before
     expect since.outgoing_calls("GET").is_empty()
   })
@@ -211,17 +250,17 @@ test "an earlier draw is never replaced" {
 
 test "whatever fails, a draw is whole or absent, and the next run makes the same one" {
   with_museums(prints("a", 2), prints("b", 2), () => {
-    expect run_command("class calm --seed 1 {early_prints}").exit_code == 0
+    expect draw_for("class", 1, out: "calm").exit_code == 0
     expected = files_in("calm/draw-1")
 
-    run = simulate(() => run_command("class out --seed 1 {early_prints}"))
+    run = simulate(() => draw_for("class", 1))
     expect files_in("out/draw-1").is_empty() or files_in("out/draw-1") == expected
 
     // Only a run that reported success promises that its draw is on the disk.
     scenarios.power_loss()
     if files_in("out/draw-1").is_empty() {
       expect run.exit_code is 2 | 3 | 4 | 137 | 143  // The last two are SIGKILL and SIGTERM.
-      expect run_command("class out --seed 1 {early_prints}").exit_code == 0
+      expect draw_for("class", 1).exit_code == 0
       scenarios.power_loss()
     }
 
@@ -231,7 +270,7 @@ test "whatever fails, a draw is whole or absent, and the next run makes the same
 
 test "a run that gets SIGTERM halfway saves no draw, and the next run makes it" {
   with_museums(prints("a", 1), prints("b", 2), () => {
-    expect run_command("class calm --seed 1 {early_prints}").exit_code == 0
+    expect draw_for("class", 1, out: "calm").exit_code == 0
     set_peer("chicago-images", :slow(10s))
     running = scenarios.start_command("class out --seed 1 {early_prints}")
     scenarios.wait(15s)
@@ -239,21 +278,19 @@ test "a run that gets SIGTERM halfway saves no draw, and the next run makes it" 
     expect running.wait_for_exit(5s) == 143
     expect files_in("out/draw-1").is_empty() and not files_in("out").is_empty()
 
-    expect run_command("class out --seed 1 {early_prints}").exit_code == 0
+    expect draw_for("class", 1).exit_code == 0
     expect files_in("out") == files_in("calm")
   })
 }
 
 test "two runs can't mix their draws in one folder" {
   with_museums(prints("a", 9), prints("b", 9), () => {
-    runs = simulate(only: [], () => {
-      tasks.map_index(2, seed => run_command("class out --seed {seed} {early_prints}"))
-    })
+    runs = simulate(only: [], () => { tasks.map_index(2, seed => draw_for("class", u64(seed))) })
 
     expect runs.any(run => run.exit_code == 0)
     for seed, run in runs {
       if run.exit_code == 0 {
-        expect run_command("class alone --seed {seed} {early_prints}").exit_code == 0
+        expect draw_for("class", u64(seed), out: "alone").exit_code == 0
       } else {
         expect run.exit_code == 4 and run.stderr.contains("busy")
       }
@@ -264,15 +301,6 @@ test "two runs can't mix their draws in one folder" {
 }
 
 // ## The rules, seen from outside
-
-// Returns what the images in a student's folder show.
-fn images_of(draw: Str, student: Str) -> List<Text> {
-  files_in("{draw}/{student}").filter_map((name, contents) => {
-    if name.ends_with(".jpg") { contents[6..contents.size - 2].utf8_lossy() } else { none }
-  })
-}
-
-const student_folders: List<Text> = ["01-ann", "02-bo", "03-cy"]
 
 type Few = Int where 0 <= it <= 5
 type Flaw = sound | unclear | no_image | image_gone
@@ -313,9 +341,7 @@ test "any collections give distinct, reusable and even sets, as full as they can
 
   per_student = if wants_two { 2 } else { 1 }
   with_museums(in_cleveland, in_chicago, () => {
-    run = run_command(
-      "class out --seed {seed} --each {per_student} {early_prints} --medium drawing"
-    )
+    run = draw_for("class", seed, "--each {per_student} --medium drawing")
     hands = student_folders.map(folder => images_of("out/draw-{seed}", folder))
     dealt = hands.flat_map(hand => hand.map(image => copy image[..2]))
     usable = Set.of(stock.filter(it => it.flaw == :sound).map(it => it.key()))
@@ -372,20 +398,21 @@ test "the searches leave out what can't be used, and nothing that can" {
   ]
   Peers.obeys_filters = true
   with_museums(items + prints("a", 1, first_id: 3), items + prints("b", 2, first_id: 3), () => {
-    run = run_command("class out --seed 1 {early_prints}")
+    run = draw_for("class", 1)
     expect run.exit_code == 0 and run.stdout.contains("3 of 3, drawn from 3 listed\n")
   })
 }
 
 test "the same seed gives the same files on a bad network, and another seed gives others" {
   with_museums(prints("a", 60), prints("b", 60), () => {
-    options = "--each 2 {early_prints}"  // That's enough to reach both museums' images.
-    expect run_command("class calm --seed 7 {options}").exit_code == 0
-    expect run_command("class other --seed 8 {options}").exit_code == 0
+    options = "--each 2"  // That's enough to reach both museums' images.
+    expect draw_for("class", 7, options, out: "calm").exit_code == 0
+    expect draw_for("class", 8, options, out: "other").exit_code == 0
     expect images_of("other/draw-8", "01-ann") != images_of("calm/draw-7", "01-ann")
 
     for peer in fake_museums.peers { set_peer(peer, :flaky(20)) }
-    expect run_command("class rough {options} --seed 7").exit_code == 0
+    reordered = "class rough {options} {early_prints} --seed 7"
+    expect run_command(reordered).exit_code == 0
     expect files_in("rough") == files_in("calm")
   })
 }
@@ -394,9 +421,8 @@ test "a draw with no seed says which one repeats it" {
   with_museums(prints("a", 60), [], () => {
     (first_line, _) = run_command("class first {early_prints}").stderr.cut('\n')
     expect not run_command("class second {early_prints}").stderr.starts_with("{first_line}\n")
-    expect run_command(
-      "class again --seed {first_line.trim_prefix("Seed ")} {early_prints}"
-    ).exit_code == 0
+    seed = first_line.trim_prefix("Seed ").to_u64() else panic("no seed was printed")
+    expect draw_for("class", seed, out: "again").exit_code == 0
     expect files_in("again") == files_in("first")
   })
 }
@@ -405,7 +431,7 @@ test "picks are spread over both collections, within Chicago's limits on results
   set_time_limit(120s)
   with_museums(prints("a", 1200), prints("b", 2400), () => {
     since = checkpoint()
-    expect run_command("class out --seed 3 --each 60 {early_prints}").exit_code == 0
+    expect draw_for("class", 3, "--each 60").exit_code == 0
 
     // Each run of 600 works should have 30 picks, give or take three standard deviations.
     var counts = Map<(u8, Int), Int>()
@@ -426,7 +452,7 @@ test "the first student on the roster isn't favored when a category is short" {
   with_museums(prints("a", 1), [], () => {
     var winners = Set<Text>()
     for seed in 0..12 {
-      expect run_command("class out --seed {seed} {early_prints}").exit_code == 1
+      expect draw_for("class", u64(seed)).exit_code == 1
       winners.extend(student_folders.filter(it => not images_of("out/draw-{seed}", it).is_empty()))
     }
 
@@ -435,11 +461,6 @@ test "the first student on the roster isn't favored when a category is short" {
 }
 
 // ## Against a plain draw
-
-// Returns each piece of the text that's between these marks.
-fn between(text: Str, start: Str, end: Str) -> List<Text> {
-  text.split_text(start).list()[1..].map(rest => copy rest.cut_text(end).0)
-}
 
 fn image_file(card: Card) -> Text { "{card.museum}-{card.item.id}.jpg" }
 
@@ -585,7 +606,7 @@ test "a museum that fails stops the draw, and isn't taken for an empty one" {
     peer = each(fake_museums.peers)
     name = if peer.starts_with("cleveland") { "Cleveland Museum" } else { "Institute of Chicago" }
     set_peer_behavior(peer, each(Behavior { response: :status(503) }, Behavior { body: "\{}" }))
-    run = run_command("class out --seed 1 {early_prints}")
+    run = draw_for("class", 1)
     expect run.exit_code == 3 and run.stdout == "" and run.stderr.contains(name)
     expect files_in("out").is_empty()
   })
@@ -594,7 +615,7 @@ test "a museum that fails stops the draw, and isn't taken for an empty one" {
 test "a museum that can't be reached stops the draw, and leaves nothing behind" {
   with_museums(prints("a", 1), prints("b", 2), () => {
     set_peer(each(fake_museums.peers), each(:down, :drop, :stall, :status(403)))
-    expect run_command("class out --seed 1 {early_prints}").exit_code == 3
+    expect draw_for("class", 1).exit_code == 3
     expect main_host().edit_disk(disk => not disk.is_folder("out/.unfinished-draw"))
     expect files_in("out").is_empty()
   })
@@ -603,7 +624,7 @@ test "a museum that can't be reached stops the draw, and leaves nothing behind" 
 test "an image that stops the draw is named" {
   with_museums(prints("a", 1, first_id: 77), [], () => {
     set_peer("cleveland-images", :status(403))
-    run = run_command("class out --seed 1 {early_prints}")
+    run = draw_for("class", 1)
     expect run.exit_code == 3 and run.stderr.contains("Museum of Art: the image of work 77: ")
   })
 }
@@ -612,7 +633,7 @@ test "a count that's negative or impossibly large stops the draw" {
   with_museums([], prints("b", 3), () => {
     total = each(-1, 1 << 56)
     set_peer_behavior("cleveland", Behavior { body: "\{\"info\": \{\"total\": {total}}}" })
-    run = run_command("class out --seed 1 {early_prints}")
+    run = draw_for("class", 1)
     expect run.exit_code == 3 and run.stderr.contains("count")
   })
 }
@@ -622,7 +643,7 @@ test "a collection that changes between its count and a page stops the draw" {
   in_cleveland = prints("a", if Peers.grows == "cleveland" { 40 } else { 0 }, first_id: 100)
   in_chicago = prints("b", if Peers.grows == "chicago" { 40 } else { 0 }, first_id: 100)
   with_museums(in_cleveland, in_chicago, () => {
-    run = run_command("class out --seed 1 {early_prints}")
+    run = draw_for("class", 1)
     expect run.exit_code == 3 and run.stderr.contains("may have just changed")
     expect files_in("out").is_empty()
   })
@@ -630,12 +651,12 @@ test "a collection that changes between its count and a page stops the draw" {
 
 test "what a killed run left isn't part of the next draw" {
   with_museums(prints("a", 9), [], () => {
-    expect run_command("class calm --seed 1 {early_prints}").exit_code == 0
+    expect draw_for("class", 1, out: "calm").exit_code == 0
     main_host().edit_disk(disk => {
       disk.files["out/.unfinished-draw/01-ann/cleveland-77.jpg"] = fake_museums.jpeg_of("old")
     })
 
-    expect run_command("class out --seed 1 {early_prints}").exit_code == 0
+    expect draw_for("class", 1).exit_code == 0
     expect files_in("out") == files_in("calm")
   })
 }
@@ -644,7 +665,7 @@ test "a full disk is reported as a failure to save, and leaves nothing behind" {
   with_museums(prints("a", 9), [], () => {
     room = each(0, 100)  // The second has room for the images, but not for a page.
     main_host().edit_disk(disk => { disk.free_bytes = room })
-    run = run_command("class out --seed 1 {early_prints}")
+    run = draw_for("class", 1)
     expect run.exit_code == 4 and run.stdout == "" and files_in("out").is_empty()
   })
 }
@@ -652,7 +673,7 @@ test "a full disk is reported as a failure to save, and leaves nothing behind" {
 test "a title or a name can't add a line to the report" {
   with_museums([Item { id: 1, title: "Hare\nBo\u{1b}[2J", image: "hare" }], [], () => {
     write_file("class", "Ann\u{1b}[2J\n")
-    expect run_command("class out --seed 1 {early_prints}").exit_code == 0
+    expect draw_for("class", 1).exit_code == 0
     text = text_in("out/draw-1", "report.txt")
     expect not text.contains("\nBo") and not text.contains("\u{1b}")
   })
@@ -688,15 +709,6 @@ test "a mistake in the options or the roster is refused before any call" {
 
 // ## Outages
 
-const pair_draw = "pair out --seed 1 {early_prints}"
-const cleveland_title = "The Cleveland Museum of Art"
-const chicago_title = "The Art Institute of Chicago"
-
-fn check_stopped(run: scenarios.CommandResult, museum: Str, out: Str = "out") {
-  expect run.exit_code == 3 and run.stdout == "" and files_in(out).is_empty()
-  expect run.stderr.contains("fairdraw: {museum}: ")
-}
-
 fn redirect(location: Str) -> FakeResponse {
   FakeResponse { status: 302, headers: [("location", location)] }
 }
@@ -708,7 +720,7 @@ fn labeled(label: Str, body: [u8]) -> FakeResponse {
 test "a redirect to a 404, or a page that's labeled as a JPEG, stops the draw" {
   Peers.mishaps[0] = each(redirect("/gone"), labeled("image/jpeg", "<html>Back soon</html>"))
   with_museums(prints("a", 10), [], () => {
-    run = run_command(pair_draw)
+    run = draw_for("pair", 1)
     check_stopped(run, cleveland_title)
     expect run.stderr.contains("--skip cleveland-3 ")
   })
@@ -718,7 +730,7 @@ test "after a redirect to passing trouble, an image is asked for at its own addr
   Peers.mishaps[0] = redirect("/closed")
   Peers.mishaps[1] = FakeResponse { status: each(429, 500, 502, 503, 504) }
   with_museums(prints("a", 10), [], () => {
-    expect run_command(pair_draw).exit_code == 0
+    expect draw_for("pair", 1).exit_code == 0
     expect Peers.images_asked == ["a2", "closed", "a2", "a8"]
   })
 }
@@ -726,7 +738,7 @@ test "after a redirect to passing trouble, an image is asked for at its own addr
 test "a work whose image is a PNG is replaced" {
   Peers.mishaps[0] = labeled("image/png", concat([[0x89], "PNG\r\n\u{1a}\n\0\0\0\rIHDR"]))
   with_museums(prints("a", 10), [], () => {
-    run = run_command(pair_draw)
+    run = draw_for("pair", 1)
     expect run.exit_code == 0 and run.stdout.contains("(rejected: 1 with no usable image)")
   })
 }
@@ -735,7 +747,7 @@ test "up to three redirects lead to an image, and a fourth stops the draw" {
   hops = each(1, 2, 3, 4)
   for hop in 0..hops { Peers.mishaps[hop] = redirect("/hop{hop + 1}") }
   with_museums(prints("a", 10), [], () => {
-    run = run_command(pair_draw)
+    run = draw_for("pair", 1)
     if hops == 4 { return check_stopped(run, cleveland_title) }
     expect run.exit_code == 0 and images_of("out/draw-1", "02-bo") == ["hop{hops}"]
   })
@@ -775,13 +787,13 @@ test "any outage at any image stops the draw or leaves its files as they'd have 
   earlier: Few,
 ) {
   with_museums(prints("a", 10), [], () => {
-    expect run_command("pair calm --seed 1 {early_prints} --each 3").exit_code == 0
+    expect draw_for("pair", 1, "--each 3", out: "calm").exit_code == 0
     for at, reply in outage.replies(Peers.images_asked[earlier]) {
       Peers.mishaps[earlier + at] = reply
     }
 
     Peers.images_asked = []
-    run = run_command("{pair_draw} --each 3")
+    run = draw_for("pair", 1, "--each 3")
     if run.exit_code == 0 {
       expect files_in("out") == files_in("calm")
     } else {
@@ -793,7 +805,7 @@ test "any outage at any image stops the draw or leaves its files as they'd have 
 test "a 503 at every other call changes no file, and only five in a row stop the draw" {
   last_image_failures = each(1, 4, 5)
   with_museums(prints("a", 100), [], () => {
-    expect run_command("pair calm --seed 1 {early_prints} --each 50").exit_code == 0
+    expect draw_for("pair", 1, "--each 50", out: "calm").exit_code == 0
     for image in 0..99 { Peers.mishaps[2 * image] = FakeResponse { status: 503 } }
     for failure in 0..last_image_failures {
       Peers.mishaps[2 * 99 + failure] = FakeResponse { status: 503 }
@@ -801,7 +813,7 @@ test "a 503 at every other call changes no file, and only five in a row stop the
 
     last_image = Peers.images_asked[99]
     Peers.images_asked = []
-    run = run_command("{pair_draw} --each 50")
+    run = draw_for("pair", 1, "--each 50")
     if last_image_failures < 5 {
       expect run.exit_code == 0 and files_in("out") == files_in("calm")
     } else {
@@ -818,7 +830,7 @@ test "a record that's on two pages stops the draw, and a steady order fills it" 
   var items = prints("a", 60)
   if not is_steady { items[25] = items[5] }
   with_museums(items, [], () => {
-    run = run_command("{pair_draw} --each 30")
+    run = draw_for("pair", 1, "--each 30")
     if is_steady {
       expect run.exit_code == 0 and run.stdout.contains(": 60 of 60, ")
     } else {
@@ -839,14 +851,14 @@ test "a draw stops just when the pages that it needs have one record at two posi
   steady = prints("a", 71)  // The last stays put, since Chicago's count gives it as the highest id.
   with_museums([], [], () => {
     if is_in_chicago { Peers.chicago = steady } else { Peers.cleveland = steady }
-    expect run_command("pair calm --seed {seed} {early_prints}").exit_code == 0
+    expect draw_for("pair", seed, out: "calm").exit_code == 0
     needed = Peers.pages_sent.flat_map(page => copy page)
 
     // Only its number shows that this is the same record.
     again = Item { ..steady[to], id: steady[from].id }
     if is_in_chicago { Peers.chicago[to] = again } else { Peers.cleveland[to] = again }
     Peers.pages_sent = []
-    run = run_command("pair out --seed {seed} {early_prints}")
+    run = draw_for("pair", seed)
     expect Peers.pages_sent.sum(page => page.size) <= needed.size
     if from != to and needed.has(steady[from]) and needed.has(steady[to]) {
       check_stopped(run, if is_in_chicago { chicago_title } else { cleveland_title })
@@ -860,7 +872,7 @@ test "a draw stops just when the pages that it needs have one record at two posi
 test "one record may be in two categories' searches, and one number in both museums'" {
   items = prints("a", 2) + prints("a", 2).map(item => Item { ..item, kind: "Drawing" })
   with_museums(items, prints("b", 2), () => {
-    expect run_command("{pair_draw} --medium drawing").exit_code == 0
+    expect draw_for("pair", 1, "--medium drawing").exit_code == 0
   })
 }
 
@@ -874,7 +886,7 @@ fn lost_prints(count: Size) -> List<Item> {
 
 test "49 works whose images are gone are only a shortage" {
   with_museums(lost_prints(49), [], () => {
-    run = run_command(pair_draw)
+    run = draw_for("pair", 1)
     expect run.exit_code == 1
     expect run.stdout.contains("0 of 2, drawn from 49 listed (rejected: 49 with no usable image)")
   })
@@ -883,7 +895,7 @@ test "49 works whose images are gone are only a shortage" {
 test "a museum whose images are gone stops the draw at the fiftieth" {
   (lost, good) = each((50, 0), (5000, 0), (5000, 2))
   with_museums(lost_prints(lost), prints("b", good), () => {
-    run = run_command(pair_draw)
+    run = draw_for("pair", 1)
     check_stopped(run, cleveland_title)
     expect run.stderr.contains(fifty_running)
     expect Peers.images_asked.count(image => image == "gone") == 50
@@ -893,7 +905,7 @@ test "a museum whose images are gone stops the draw at the fiftieth" {
 test "works that can't be used are counted from one category to the next, for either reason" {
   lent = prints("d", 25, first_id: 100).map(it => Item { ..it, kind: "Drawing", notice: "©" })
   with_museums(lent + lost_prints(25), [], () => {
-    run = run_command("{pair_draw} --medium drawing")
+    run = draw_for("pair", 1, "--medium drawing")
     check_stopped(run, cleveland_title)
     expect run.stderr.contains(fifty_running)
   })
@@ -930,12 +942,12 @@ test "collections that are mostly unusable stop a draw just when they stop a pla
 
 test "a work whose image always fails stops the draw until it's skipped" {
   with_museums(prints("a", 3), [Item { id: 9, title: "Owl", image: "barred" }], () => {
-    stopped = run_command("{pair_draw} --each 2")
+    stopped = draw_for("pair", 1, "--each 2")
     check_stopped(stopped, chicago_title)
     expect stopped.stderr.ends_with("Try again, and add --skip chicago-9 if it keeps failing.\n")
 
     Peers.images_asked = []
-    run = run_command("{pair_draw} --each 2 --skip chicago-9")
+    run = draw_for("pair", 1, "--each 2 --skip chicago-9")
     expect run.exit_code == 1 and not Peers.images_asked.has("barred")
     expect run.stdout.starts_with("""
       Seed 1, 2 students
@@ -956,8 +968,8 @@ test "skipping works doesn't let a seed's earlier draw be replaced" {
 
 test "naming a work twice, or one that's never drawn, changes no student's folder" {
   with_museums(prints("a", 10), [], () => {
-    expect run_command("pair calm --seed 1 {early_prints}").exit_code == 0
-    run = run_command("{pair_draw} --skip chicago-10 --skip chicago-3 --skip chicago-10")
+    expect draw_for("pair", 1, out: "calm").exit_code == 0
+    run = draw_for("pair", 1, "--skip chicago-10 --skip chicago-3 --skip chicago-10")
     expect run.exit_code == 0 and run.stdout.lines()[1] == "Skipping chicago-3, chicago-10"
     for (folder, image) in [("01-ann", "cleveland-9.jpg"), ("02-bo", "cleveland-3.jpg")] {
       files = files_in("out/draw-1/{folder}")
@@ -969,7 +981,7 @@ test "naming a work twice, or one that's never drawn, changes no student's folde
 test "a skipped record's duplicate may be dealt, and skips are counted last" {
   impressions = List.filled_by(4, id => Item { id, title: "Hare", image: "hare" })
   with_museums(impressions, [], () => {
-    run = run_command("{pair_draw} --skip cleveland-{each(0..4)}")
+    run = draw_for("pair", 1, "--skip cleveland-{each(0..4)}")
     expect run.stdout.contains(
       "1 of 2, drawn from 4 listed (rejected: 2 already picked, 1 skipped)"
     )
@@ -979,7 +991,7 @@ test "a skipped record's duplicate may be dealt, and skips are counted last" {
 test "a skipped work neither counts toward the fifty nor resets them" {
   (lost, exit_code) = each((50, 1), (51, 3))
   with_museums(lost_prints(lost), [], () => {
-    expect run_command("{pair_draw} --skip cleveland-{each(7, 20, 33)}").exit_code == exit_code
+    expect draw_for("pair", 1, "--skip cleveland-{each(7, 20, 33)}").exit_code == exit_code
   })
 }
 
@@ -1003,7 +1015,7 @@ test "a draw that skips any works is a plain draw that skips them" (seed: u64, w
 
 // Checks all that's printed when the image of Cleveland's only work stops the draw.
 fn check_reason(reason: Str) {
-  run = run_command(pair_draw)
+  run = draw_for("pair", 1)
   check_stopped(run, cleveland_title)
   expect run.stderr == """
     Seed 1
@@ -1051,7 +1063,7 @@ test "an image host that doesn't answer is explained in a teacher's words, and i
 test "a draw saves who was dealt what beside its report" {
   with_museums(prints("a", 1), [], () => {
     write_file("class", "Ann\n")
-    expect run_command("class out --seed 7 {early_prints}").exit_code == 0
+    expect draw_for("class", 7).exit_code == 0
     expect text_in("out/draw-7", "history.json")
       == `{"stet_version":2,"draw":{"seed":7,`
         + `"works":[{"alias":"14075683904660003280","museum":"cleveland","id":1,`
@@ -1061,23 +1073,19 @@ test "a draw saves who was dealt what beside its report" {
   })
 }
 
-fn copy_history(from: Str, to: Str) {
-  write_file("{to}/history.json", text_in(from, "history.json"))
-}
-
 test "the summary names each followed seed once, in numerical order, after any skips" {
   with_museums([], [], () => {
-    for arguments in ["a --seed 10", "a --seed 18446744073709551615 --after a/draw-10"] {
-      expect run_command("pair {arguments} {early_prints}").exit_code == 1
-    }
+    expect draw_for("pair", 10, out: "a").exit_code == 1
+    expect draw_for("pair", 18446744073709551615, "--after a/draw-10", out: "a").exit_code == 1
 
     Peers.cleveland = prints("a", 9)
-    for arguments in ["b --seed 10", "b --seed 9 --after b/draw-10"] {
-      expect run_command("pair {arguments} {early_prints}").exit_code == 0
-    }
+    expect draw_for("pair", 10, out: "b").exit_code == 0
+    expect draw_for("pair", 9, "--after b/draw-10", out: "b").exit_code == 0
 
-    run = run_command(
-      "{pair_draw} --after a/draw-18446744073709551615 --after b/draw-9/ --skip chicago-1"
+    run = draw_for(
+      "pair",
+      1,
+      "--after a/draw-18446744073709551615 --after b/draw-9/ --skip chicago-1",
     )
     heading = """
       Seed 1, 2 students
@@ -1108,7 +1116,7 @@ test "a draw whose history can't be used is refused, before any call and before 
     ("last-week", "last-week", "", "it's a file, and not a draw's folder"),
   )
   with_museums(prints("a", 9), [], () => {
-    expect run_command(pair_draw).exit_code == 0
+    expect draw_for("pair", 1).exit_code == 0
     write_file(path, contents)
     (before, since) = (files_in("sets"), checkpoint())
     run = run_command("pair sets --seed 2 {each("", "--after out/draw-1")} --after '{folder}'")
@@ -1117,19 +1125,6 @@ test "a draw whose history can't be used is refused, before any call and before 
     expect since.outgoing_calls("GET").is_empty() and files_in("sets") == before
     expect main_host().edit_disk(disk => disk.is_folder("sets")) == path.starts_with("sets/")
   })
-}
-
-// Draws early prints into out/draw-SEED.
-fn draw_for(roster: Str, seed: u64, options: Str = "") -> scenarios.CommandResult {
-  Peers.images_asked = []
-  run_command("{roster} out --seed {seed} {early_prints} {options}")
-}
-
-// Returns the works in a draw's folder or a student's, such as "chicago-9", in order.
-fn works_in(folder: Str) -> List<Text> {
-  files_in(folder)
-    .filter_map((path, _) => (try path.split('/').last()).strip_suffix(".jpg").map(it => copy it))
-    .sorted()
 }
 
 test "last week's history is enough, wherever it's kept" {
@@ -1270,8 +1265,8 @@ test "those who had nothing get the next works, wherever they now are in the ros
     expect draw_for("class", first).exit_code == 1
     Peers.cleveland = prints("a", 2) + [Item { id: 3, title: "Owl", kind: "Drawing", image: "owl" }]
     write_file("class", "CY\nann\nBo\n")
-    options = "{early_prints} --medium drawing --after out/draw-{first}"
-    expect run_command("class next --seed {second} {options}").exit_code == 1
+    options = "--medium drawing --after out/draw-{first}"
+    expect draw_for("class", second, options, out: "next").exit_code == 1
     for (was, is_now) in [("01-ann", "02-ann"), ("02-bo", "03-bo"), ("03-cy", "01-cy")] {
       expect works_in("out/draw-{first}/{was}").size + works_in("next/draw-{second}/{is_now}").size
         == 1
@@ -1287,12 +1282,12 @@ test "a late student is drawn for alone, and the others stay in the history" (se
     expect draw_for("late", 2, "--after out/draw-1").exit_code == 0
     expect files_in("out/draw-1") == first and Set.of(works_in("out")).size == 5
 
-    options = "--seed {seed} {early_prints} --after out/draw-2"
-    expect run_command("class next {options}").exit_code == 1
+    expect draw_for("class", seed, "--after out/draw-2", out: "next").exit_code == 1
     expect Set.of(works_in("out") + works_in("next/draw-{seed}/03-cy")).size == 6
 
     copy_history("out/draw-2", "spare")
-    expect run_command("class again {options} --after out/draw-1 --after spare").exit_code == 1
+    after_all = "--after out/draw-2 --after out/draw-1 --after spare"
+    expect draw_for("class", seed, after_all, out: "again").exit_code == 1
     expect files_in("again") == files_in("next")
   })
 }
@@ -1392,12 +1387,11 @@ test "through a term of shortages, no work repeats and no student falls two behi
 
 test "whatever fails, a draw never loses its history or changes the one that it follows" {
   with_museums(prints("a", 3), [], () => {
-    expect run_command("pair last --seed 1 {early_prints}").exit_code == 0
+    expect draw_for("pair", 1, out: "last").exit_code == 0
     earlier = files_in("last")
-    options = "--seed 2 {early_prints} --after last/draw-1"
-    expect run_command("pair calm {options}").exit_code == 1
+    expect draw_for("pair", 2, "--after last/draw-1", out: "calm").exit_code == 1
 
-    run = simulate(() => run_command("pair out {options}"))
+    run = simulate(() => draw_for("pair", 2, "--after last/draw-1"))
     scenarios.power_loss()
     expect files_in("last") == earlier
     if files_in("out/draw-2").is_empty() {
@@ -1412,10 +1406,7 @@ test "two runs can follow one draw at once, even while one saves beside it" {
   with_museums(prints("a", 9), [], () => {
     expect draw_for("pair", 1).exit_code == 0
     runs = simulate(only: [], () => {
-      tasks.map(
-        ["out", "other"],
-        out => run_command("pair {out} --seed 2 {early_prints} --after out/draw-1"),
-      )
+      tasks.map(["out", "other"], out => draw_for("pair", 2, "--after out/draw-1", out: out))
     })
 
     expect runs.all(run => run.exit_code == 0)
@@ -1492,12 +1483,12 @@ test "a history with names counts toward turns, in the next draw and the one aft
     // Zelda missed that draw, so her work was handed on without her name in its roster.
     Peers.cleveland = prints("a", 5, first_id: 2)
     write_file("class", "Zelda Quimby\nAnn\nBo\nZoë Wojcik\n")
-    options = "--seed {seed +% 1} {early_prints} --after out/draw-{seed}"
-    expect run_command("class next {options}").exit_code == 1
+    expect draw_for("class", seed +% 1, "--after out/draw-{seed}", out: "next").exit_code == 1
     expect works_in("next/draw-{seed +% 1}/03-bo") == ["cleveland-6"]
 
     // To name the older histories too changes nothing.
-    expect run_command("class again --after first-week {options} --after last-week").exit_code == 1
+    after_all = "--after first-week --after out/draw-{seed} --after last-week"
+    expect draw_for("class", seed +% 1, after_all, out: "again").exit_code == 1
     expect files_in("again") == files_in("next")
   })
 }
@@ -1571,7 +1562,7 @@ fn check_only_digits_differ(new: Str, left: Str) {
     renamed = text_in("last-week", "history.json").replace(`"Zelda Quimby"`, json.quote(left))
     write_file("renamed/history.json", renamed)
     write_file("pair", "A{new.replace("\n", "").replace("\r", "")}\nBo\n")
-    expect run_command("pair next --seed 3 {early_prints} --after renamed").exit_code == 0
+    expect draw_for("pair", 3, "--after renamed", out: "next").exit_code == 0
     expect without_aliases(text_in("next/draw-3", "history.json"))
       == without_aliases(text_in("out/draw-3", "history.json"))
   })
@@ -1593,7 +1584,7 @@ fn with_four_prints(scene: fn()) {
 // Gives this student two prints, and Bo one, in FOLDER/draw-2.
 fn draw_week_2(student: Str, folder: Str) {
   write_file("class", "{student}\nBo\n")
-  expect run_command("class {folder} --seed 2 --each 2 {early_prints}").exit_code == 1
+  expect draw_for("class", 2, "--each 2", out: folder).exit_code == 1
   expect works_in("{folder}/draw-2").size == 3 and works_in("{folder}/draw-2/02-bo").size == 1
 }
 
@@ -1643,7 +1634,7 @@ test "a draw with a Turkish name is handed on once and still counts, whichever b
     check_bo_is_next("Işık Yılmaz", "out/draw-5")
 
     expect draw_for("pair", 6, "--after {one} --after {other}").exit_code == 1
-    swapped = run_command("pair swapped --seed 6 {early_prints} --after {other} --after {one}")
+    swapped = draw_for("pair", 6, "--after {other} --after {one}", out: "swapped")
     expect swapped.exit_code == 1 and files_in("swapped/draw-6") == files_in("out/draw-6")
     expect followed_in("out/draw-6") == 1
   })
