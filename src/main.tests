@@ -34,6 +34,21 @@ fn draw_for(roster: Str, seed: u64, options: Str = "", out: Str = "out") -> Comm
   run_command("{roster} {out} --seed {seed} {early_prints} {options}")
 }
 
+// Tries a roster and options without drawing, by using a seed whose draw is already there.
+fn try_input(roster: Str, options: Str = "") -> CommandResult {
+  write_file("sets/draw-3/report.txt", "Seed 3, 2 students\n")
+  run_command("{roster} sets --seed 3 {options}")
+}
+
+// Input that's accepted gets as far as finding its seed taken.
+fn check_accepted(tried: CommandResult) {
+  expect tried.exit_code == 4 and tried.stdout == "" and tried.stderr.contains("draw-3")
+}
+
+fn check_refused(run: CommandResult, message: Str) {
+  expect run.exit_code == 2 and run.stdout == "" and run.stderr.contains(message)
+}
+
 // Returns every file below the folder, by its path from there.
 fn files_in(folder: Str) -> Map<Text, List<u8>> {
   main_host().edit_disk(disk => {
@@ -701,9 +716,17 @@ test "a mistake in the options or the roster is refused before any call" {
       ("blank out --seed 1 --skip chicago-9", "roster"),
     )
     since = checkpoint()
-    run = run_command(arguments)
-    expect run.exit_code == 2 and run.stdout == "" and run.stderr.contains(message)
+    check_refused(run_command(arguments), message)
     expect since.outgoing_calls("GET").is_empty()
+  })
+}
+
+test "the options are checked before the seed is found to be taken" {
+  with_museums([], [], () => {
+    check_refused(try_input("pair", "--period 1600..1700 --period 1700..1799"), "overlap")
+    check_refused(try_input("pair", "--skip chicago-9223372036854775808"), "--skip")
+    sound = "--period 1700..1799 --period=-500..1699 --medium sculpture --each 2"
+    check_accepted(try_input("pair", sound))
   })
 }
 
@@ -960,9 +983,7 @@ test "a work whose image always fails stops the draw until it's skipped" {
 
 test "skipping works doesn't let a seed's earlier draw be replaced" {
   with_museums([], [], () => {
-    write_file("out/draw-1/report.txt", "Seed 1, 2 students\n")
-    run = run_command("pair out --seed 1 --skip chicago-9 --skip cleveland-3 --skip chicago-9")
-    expect run.exit_code == 4 and run.stdout == "" and run.stderr.contains("draw-1")
+    check_accepted(try_input("pair", "--skip chicago-9 --skip cleveland-3 --skip chicago-9"))
   })
 }
 
@@ -1124,6 +1145,37 @@ test "a draw whose history can't be used is refused, before any call and before 
     expect run.stderr == "fairdraw: can't follow {folder}: {reason}\n"
     expect since.outgoing_calls("GET").is_empty() and files_in("sets") == before
     expect main_host().edit_disk(disk => disk.is_folder("sets")) == path.starts_with("sets/")
+  })
+}
+
+const owl_history: Text = `{"stet_version":2,"draw":{"seed":2,"works":[`
+  + `{"alias":"15950995099209361306","museum":"chicago","id":9,"artist":"Ada Quill","title":"Owl",`
+  + `"image_hash":"10f7127b980b0b06ef157749f8a02cca1c606d22642729dcb2d24dbbf2bf30df"}]},`
+  + `"followed":[{"seed":1,"works":[]}]}`
+
+fn try_history(contents: Str, options: Str = "--after last-week") -> CommandResult {
+  write_file("last-week/history.json", contents)
+  try_input("pair", options)
+}
+
+test "a history is accepted, but not with a later version, or a name in an alias's place" {
+  with_museums([], [], () => {
+    check_accepted(try_history(owl_history))
+    check_refused(try_history(owl_history.replace(`version":2`, `version":3`)), "damaged")
+    check_refused(try_history(owl_history.replace("15950995099209361306", "Ann")), "damaged")
+  })
+}
+
+test "a history can't be named in place of its folder" {
+  with_museums([], [], () => {
+    check_refused(try_history(owl_history, "--after last-week/history.json"), "folder")
+  })
+}
+
+test "if several histories can't be used, the first is reported" {
+  with_museums([], [], () => {
+    write_file("other-class/history.json", `{"stet_version":2,"draw":{"seed":2,"work`)
+    check_refused(try_history("\{}\n", "--after other-class --after last-week"), "other-class")
   })
 }
 
@@ -1443,13 +1495,8 @@ test "histories with names are accepted, so a draw gets as far as finding its se
   with_museums([], [], () => {
     write_named_histories()
     write_file("empty/history.json", `{"draw":{"seed":1,"works":[]},"followed":[]}`)
-    write_file("out/draw-3/report.txt", "Seed 3, 2 students\n")
-    run = draw_for(
-      "pair",
-      3,
-      "--after {each("last-week", "last-week --after first-week", "empty")}",
-    )
-    expect run.exit_code == 4 and run.stdout == "" and run.stderr.contains("draw-3")
+    followed = each("last-week", "last-week --after first-week", "empty")
+    check_accepted(try_input("pair", "--after {followed}"))
   })
 }
 
@@ -1466,8 +1513,7 @@ test "a damaged history with names is refused, and none of them is quoted" {
     ]
     (contents, reason) = each(cases)
     write_file("other-class/history.json", contents)
-    write_file("out/draw-3/report.txt", "Seed 3, 2 students\n")
-    run = draw_for("pair", 3, "{each("", "--after last-week")} --after other-class")
+    run = try_input("pair", "{each("", "--after last-week")} --after other-class")
     expect run.exit_code == 2 and run.stdout == ""
     expect run.stderr == "fairdraw: can't follow other-class: its history.json {reason}\n"
   })
@@ -1658,33 +1704,28 @@ test "two classes' draws are both handed on, though they have the same seed and 
   })
 }
 
-// A roster that's accepted gets as far as finding its seed taken.
-fn check_roster(roster: Str, exit_code: Int, message: Str) {
-  with_museums([], [], () => {
-    write_file("class", roster)
-    write_file("sets/draw-1/report.txt", "Seed 1, 2 students\n")
-    run = run_command("class sets --seed 1")
-    expect run.exit_code == exit_code and run.stdout == "" and run.stderr.contains(message)
-  })
+fn try_roster(roster: Str) -> CommandResult {
+  write_file("class", roster)
+  try_input("class")
 }
 
 test "a roster can't repeat a Turkish name in capitals, but its other accents still count" {
-  (roster, exit_code, message) = each(
-    ("Işık Yılmaz\nIŞIK YILMAZ\n", 2, "repeats"),
-    ("Ali Demir\nBo\nALİ DEMİR\n", 2, "repeats"),
-    ("Işık\nIsik\n", 4, "draw-1"),
-  )
-  check_roster(roster, exit_code, message)
+  with_museums([], [], () => {
+    check_refused(try_roster("Işık Yılmaz\nIŞIK YILMAZ\n"), "repeats")
+    check_refused(try_roster("Ali Demir\nBo\nALİ DEMİR\n"), "repeats")
+    check_accepted(try_roster("Işık\nIsik\n"))
+  })
 }
 
 test "a line with only a Braille blank, a NUL or a Ctrl-Z isn't a student" {
-  (roster, exit_code, message) =
-    each(("\u{2800}\n \0\n\u{1a}", 2, "names"), ("Ann\n\u{2800}\n\u{2800}\nBo\n", 4, "draw-1"))
-  check_roster(roster, exit_code, message)
+  with_museums([], [], () => {
+    check_refused(try_roster("\u{2800}\n \0\n\u{1a}"), "names")
+    check_accepted(try_roster("Ann\n\u{2800}\n\u{2800}\nBo\n"))
+  })
 }
 
 test "a joiner at the end of a name doesn't make it another student's" {
-  check_roster("രാമന്\u{200d}\nരാമന്\n", 2, "repeats")
+  with_museums([], [], () => check_refused(try_roster("രാമന്\u{200d}\nരാമന്\n"), "repeats"))
 }
 
 test "a name keeps its last joiner or variation selector, on its page and in the report" {
