@@ -1,7 +1,6 @@
 // These tests run the real main against fake museums, on a simulated machine.
 import json
 import random
-import tasks
 import unicode
 import server/scenarios {
   Behavior, CommandResult, FakeResponse, Peers, checkpoint, main_host, max_per_minute, peer_address,
@@ -9,94 +8,14 @@ import server/scenarios {
 }
 import ./fake_museums { FakeMuseums, Item, prints }
 import ./plain_draw { Card, Request, Shelf }
+import ./scenes/helpers {
+  Few, between, check_accepted, check_refused, check_stopped, chicago_title, cleveland_title,
+  copy_history, draw_for, early_prints, files_in, images_of, student_folders, text_in, try_input,
+  with_museums, works_in,
+}
 
 with scenarios
 with Peers = FakeMuseums {}
-
-fn with_museums(take in_cleveland: List<Item>, take in_chicago: List<Item>, scene: fn()) {
-  Peers.cleveland = in_cleveland
-  Peers.chicago = in_chicago
-  variables = fake_museums.addresses()
-  scenarios.run(
-    main,
-    autostart: false,
-    settings: variables.map(variable => variable[..]),
-    files: [("class", "Ann\nBo\nCy\n"), ("pair", "Ann\nBo\n")],
-    scene,
-  )
-}
-
-const early_prints = "--period 1400..1599 --medium print"
-
-// Draws early prints into OUT/draw-SEED. Afterward, `Peers.images_asked` has only this run's calls.
-fn draw_for(roster: Str, seed: u64, options: Str = "", out: Str = "out") -> CommandResult {
-  Peers.images_asked = []
-  run_command("{roster} {out} --seed {seed} {early_prints} {options}")
-}
-
-// Tries a roster and options without drawing, by using a seed whose draw is already there.
-fn try_input(roster: Str, options: Str = "") -> CommandResult {
-  write_file("sets/draw-3/report.txt", "Seed 3, 2 students\n")
-  run_command("{roster} sets --seed 3 {options}")
-}
-
-// Input that's accepted gets as far as finding its seed taken.
-fn check_accepted(tried: CommandResult) {
-  expect tried.exit_code == 4 and tried.stdout == "" and tried.stderr.contains("draw-3")
-}
-
-fn check_refused(run: CommandResult, message: Str) {
-  expect run.exit_code == 2 and run.stdout == "" and run.stderr.contains(message)
-}
-
-// Returns every file below the folder, by its path from there.
-fn files_in(folder: Str) -> Map<Text, List<u8>> {
-  main_host().edit_disk(disk => {
-    var found = Map<Text, List<u8>>()
-    for path, contents in disk.files {
-      if path.strip_prefix("{folder}/") is some(rest) { found[rest] = contents }
-    }
-
-    found
-  })
-}
-
-fn text_in(folder: Str, name: Str) -> Text {
-  scenarios.read_file("{folder}/{name}") else panic("there's no such file")
-}
-
-// Returns the works in a draw's folder or a student's, such as "chicago-9", in order.
-fn works_in(folder: Str) -> List<Text> {
-  files_in(folder)
-    .filter_map((path, _) => (try path.split('/').last()).strip_suffix(".jpg").map(it => copy it))
-    .sorted()
-}
-
-// Returns what the images in a student's folder show.
-fn images_of(draw: Str, student: Str) -> List<Text> {
-  files_in("{draw}/{student}").filter_map((name, contents) => {
-    if name.ends_with(".jpg") { contents[6..contents.size - 2].utf8_lossy() } else { none }
-  })
-}
-
-const student_folders: List<Text> = ["01-ann", "02-bo", "03-cy"]
-
-// Returns each piece of the text that's between these marks.
-fn between(text: Str, start: Str, end: Str) -> List<Text> {
-  text.split_text(start).list()[1..].map(rest => copy rest.cut_text(end).0)
-}
-
-fn copy_history(from: Str, to: Str) {
-  write_file("{to}/history.json", text_in(from, "history.json"))
-}
-
-const cleveland_title = "The Cleveland Museum of Art"
-const chicago_title = "The Art Institute of Chicago"
-
-fn check_stopped(run: CommandResult, museum: Str, out: Str = "out") {
-  expect run.exit_code == 3 and run.stdout == "" and files_in(out).is_empty()
-  expect run.stderr.contains("fairdraw: {museum}: ")
-}
 
 test "rejected works are replaced, and a short category is reported" {
   in_cleveland: List<Item> = [
@@ -252,72 +171,8 @@ test "a mirror of Cleveland's images is used, whichever of the two hosts a recor
   })
 }
 
-test "an earlier draw is never replaced" {
-  with_museums(prints("a", 9), [], () => {
-    expect draw_for("class", 1).exit_code == 0
-    before = files_in("out")
-    since = checkpoint()
-    run = draw_for("class", 1, "--each 2")
-    expect run.exit_code == 4 and run.stderr.contains("draw-1") and files_in("out") == before
-    expect since.outgoing_calls("GET").is_empty()
-  })
-}
-
-test "whatever fails, a draw is whole or absent, and the next run makes the same one" {
-  with_museums(prints("a", 2), prints("b", 2), () => {
-    expect draw_for("class", 1, out: "calm").exit_code == 0
-    expected = files_in("calm/draw-1")
-
-    run = simulate(() => draw_for("class", 1))
-    expect files_in("out/draw-1").is_empty() or files_in("out/draw-1") == expected
-
-    // Only a run that reported success promises that its draw is on the disk.
-    scenarios.power_loss()
-    if files_in("out/draw-1").is_empty() {
-      expect run.exit_code is 2 | 3 | 4 | 137 | 143  // The last two are SIGKILL and SIGTERM.
-      expect draw_for("class", 1).exit_code == 0
-      scenarios.power_loss()
-    }
-
-    expect files_in("out/draw-1") == expected
-  })
-}
-
-test "a run that gets SIGTERM halfway saves no draw, and the next run makes it" {
-  with_museums(prints("a", 1), prints("b", 2), () => {
-    expect draw_for("class", 1, out: "calm").exit_code == 0
-    set_peer("chicago-images", :slow(10s))
-    running = scenarios.start_command("class out --seed 1 {early_prints}")
-    scenarios.wait(15s)
-    running.signal(:term)
-    expect running.wait_for_exit(5s) == 143
-    expect files_in("out/draw-1").is_empty() and not files_in("out").is_empty()
-
-    expect draw_for("class", 1).exit_code == 0
-    expect files_in("out") == files_in("calm")
-  })
-}
-
-test "two runs can't mix their draws in one folder" {
-  with_museums(prints("a", 9), prints("b", 9), () => {
-    runs = simulate(only: [], () => { tasks.map_index(2, seed => draw_for("class", u64(seed))) })
-
-    expect runs.any(run => run.exit_code == 0)
-    for seed, run in runs {
-      if run.exit_code == 0 {
-        expect draw_for("class", u64(seed), out: "alone").exit_code == 0
-      } else {
-        expect run.exit_code == 4 and run.stderr.contains("busy")
-      }
-    }
-
-    expect files_in("out") == files_in("alone")
-  })
-}
-
 // ## The rules, seen from outside
 
-type Few = Int where 0 <= it <= 5
 type Flaw = sound | unclear | no_image | image_gone
 type Stock = List<Stocked> where it.size <= 30
 
@@ -664,69 +519,12 @@ test "a collection that changes between its count and a page stops the draw" {
   })
 }
 
-test "what a killed run left isn't part of the next draw" {
-  with_museums(prints("a", 9), [], () => {
-    expect draw_for("class", 1, out: "calm").exit_code == 0
-    main_host().edit_disk(disk => {
-      disk.files["out/.unfinished-draw/01-ann/cleveland-77.jpg"] = fake_museums.jpeg_of("old")
-    })
-
-    expect draw_for("class", 1).exit_code == 0
-    expect files_in("out") == files_in("calm")
-  })
-}
-
-test "a full disk is reported as a failure to save, and leaves nothing behind" {
-  with_museums(prints("a", 9), [], () => {
-    room = each(0, 100)  // The second has room for the images, but not for a page.
-    main_host().edit_disk(disk => { disk.free_bytes = room })
-    run = draw_for("class", 1)
-    expect run.exit_code == 4 and run.stdout == "" and files_in("out").is_empty()
-  })
-}
-
 test "a title or a name can't add a line to the report" {
   with_museums([Item { id: 1, title: "Hare\nBo\u{1b}[2J", image: "hare" }], [], () => {
     write_file("class", "Ann\u{1b}[2J\n")
     expect draw_for("class", 1).exit_code == 0
     text = text_in("out/draw-1", "report.txt")
     expect not text.contains("\nBo") and not text.contains("\u{1b}")
-  })
-}
-
-test "a mistake in the options or the roster is refused before any call" {
-  with_museums([], [], () => {
-    write_file("twice", "Ann\nann\n")
-    write_file("blank", "\n")
-    write_file("latin1", [0x52, 0xe9, 0x6d, 0x69])
-    (arguments, message) = each(
-      ("nowhere out", "no such file"),
-      ("twice out", "line 2 of the roster repeats"),
-      ("blank out", "the roster has no names"),
-      ("latin1 out", "UTF-8"),
-      ("class out --each 0", "--each"),
-      ("class out --each 9223372036854775807", "--each is too large"),
-      ("class out --medium opera", "--medium"),
-      ("class out --period 1700..1600", "two years in order"),
-      ("class out --period 1..9 --period 9..12", "the periods 1..9 and 9..12 overlap"),
-      ("pair out --seed 1 --skip louvre-9", "--skip"),
-      ("pair out --seed 1 --skip chicago-", "--skip"),
-      ("pair out --seed 1 --skip chicago--9", "--skip"),
-      ("pair out --seed 1 --skip cleveland-3 --skip 9", "--skip"),
-      ("blank out --seed 1 --skip chicago-9", "roster"),
-    )
-    since = checkpoint()
-    check_refused(run_command(arguments), message)
-    expect since.outgoing_calls("GET").is_empty()
-  })
-}
-
-test "the options are checked before the seed is found to be taken" {
-  with_museums([], [], () => {
-    check_refused(try_input("pair", "--period 1600..1700 --period 1700..1799"), "overlap")
-    check_refused(try_input("pair", "--skip chicago-9223372036854775808"), "--skip")
-    sound = "--period 1700..1799 --period=-500..1699 --medium sculpture --each 2"
-    check_accepted(try_input("pair", sound))
   })
 }
 
@@ -978,12 +776,6 @@ test "a work whose image always fails stops the draw until it's skipped" {
 
       Prints, 1400 to 1599: 3 of 4, drawn from 4 listed (rejected: 1 skipped)
       """)
-  })
-}
-
-test "skipping works doesn't let a seed's earlier draw be replaced" {
-  with_museums([], [], () => {
-    check_accepted(try_input("pair", "--skip chicago-9 --skip cleveland-3 --skip chicago-9"))
   })
 }
 
@@ -1437,35 +1229,6 @@ test "through a term of shortages, no work repeats and no student falls two behi
   })
 }
 
-test "whatever fails, a draw never loses its history or changes the one that it follows" {
-  with_museums(prints("a", 3), [], () => {
-    expect draw_for("pair", 1, out: "last").exit_code == 0
-    earlier = files_in("last")
-    expect draw_for("pair", 2, "--after last/draw-1", out: "calm").exit_code == 1
-
-    run = simulate(() => draw_for("pair", 2, "--after last/draw-1"))
-    scenarios.power_loss()
-    expect files_in("last") == earlier
-    if files_in("out/draw-2").is_empty() {
-      expect run.exit_code is 2 | 3 | 4 | 137 | 143
-    } else {
-      expect files_in("out/draw-2") == files_in("calm/draw-2")
-    }
-  })
-}
-
-test "two runs can follow one draw at once, even while one saves beside it" {
-  with_museums(prints("a", 9), [], () => {
-    expect draw_for("pair", 1).exit_code == 0
-    runs = simulate(only: [], () => {
-      tasks.map(["out", "other"], out => draw_for("pair", 2, "--after out/draw-1", out: out))
-    })
-
-    expect runs.all(run => run.exit_code == 0)
-      and files_in("out/draw-2") == files_in("other/draw-2")
-  })
-}
-
 // ## Histories that have names
 
 // These are two draws as the program saved them before it had aliases.
@@ -1701,41 +1464,5 @@ test "two classes' draws are both handed on, though they have the same seed and 
     run = draw_for("pair", 3, "--after other/draw-2 --after {each(forms_of_week_2)}")
     expect run.exit_code == 1 and followed_in("out/draw-3") == 2
     check_bo_is_next(each("Işık Yılmaz", "İpek"), "out/draw-3")
-  })
-}
-
-fn try_roster(roster: Str) -> CommandResult {
-  write_file("class", roster)
-  try_input("class")
-}
-
-test "a roster can't repeat a Turkish name in capitals, but its other accents still count" {
-  with_museums([], [], () => {
-    check_refused(try_roster("Işık Yılmaz\nIŞIK YILMAZ\n"), "repeats")
-    check_refused(try_roster("Ali Demir\nBo\nALİ DEMİR\n"), "repeats")
-    check_accepted(try_roster("Işık\nIsik\n"))
-  })
-}
-
-test "a line with only a Braille blank, a NUL or a Ctrl-Z isn't a student" {
-  with_museums([], [], () => {
-    check_refused(try_roster("\u{2800}\n \0\n\u{1a}"), "names")
-    check_accepted(try_roster("Ann\n\u{2800}\n\u{2800}\nBo\n"))
-  })
-}
-
-test "a joiner at the end of a name doesn't make it another student's" {
-  with_museums([], [], () => check_refused(try_roster("രാമന്\u{200d}\nരാമന്\n"), "repeats"))
-}
-
-test "a name keeps its last joiner or variation selector, on its page and in the report" {
-  with_museums(prints("a", 10), [], () => {
-    write_file("class", "രാമന്\u{200d}\n\u{2800}\n辻\u{e0100}\n")
-    run = draw_for("class", 1)
-    expect run.exit_code == 0 and run.stdout.starts_with("Seed 1, 2 students\n")
-    for (name, folder) in [("രാമന്\u{200d}", "01-രാമന്"), ("辻\u{e0100}", "02-辻")] {
-      expect text_in("out/draw-1/{folder}", "index.html").contains("<h1>Study set for {name}</h1>")
-      expect text_in("out/draw-1", "report.txt").contains("\n{name}\n")
-    }
   })
 }
