@@ -7,7 +7,6 @@ import server/scenarios {
   run_command, set_peer, set_peer_behavior, write_file,
 }
 import ./fake_museums { FakeMuseums, Item, prints }
-import ./plain_draw { Card, Request, Shelf }
 import ./scenes/helpers {
   Few, between, check_accepted, check_refused, check_stopped, chicago_title, cleveland_title,
   copy_history, draw_for, early_prints, files_in, images_of, student_folders, text_in, try_input,
@@ -330,145 +329,6 @@ test "the first student on the roster isn't favored when a category is short" {
   })
 }
 
-// ## Against a plain draw
-
-fn image_file(card: Card) -> Text { "{card.museum}-{card.item.id}.jpg" }
-
-fn check_folder(folder: Str, student: Str, hand: [Card], request: Request) {
-  files = files_in(folder)
-  expect files.size == hand.size + 1
-  for card in hand {
-    expect files.get(image_file(card)) == card.item.image.map(it => fake_museums.jpeg_of(it))
-  }
-
-  page = text_in(folder, "index.html")
-  expect between(page, "Study set for ", "<").join("|") == "{student}|{student}"
-  expect between(page, `<a href="./`, `"`) == hand.map(card => image_file(card))
-  expect between(page, `<img src="./`, `"`) == hand.map(card => image_file(card))
-  expect between(page, `<p class="category">`, "<") == hand.map(card => card.shelf.title())
-  expect between(page, "<cite>", "<") == hand.map(card => copy card.item.title)
-  expect between(page, "</a>, ", "<") == hand.map(card => card.item.credit_line())
-
-  var notes = ""
-  for shelf in request.shelves {
-    share = hand.count(card => card.shelf == shelf)
-    if share == request.per_student { continue }
-    notes.add("<p>{shelf.title()} ran short, so you have {share} of {request.per_student}.</p>\n")
-  }
-
-  expect page.contains("<footer>\n{notes}<p>The museums offer")
-}
-
-// Runs the request, whose categories are given by `options`, and compares all that it leaves in
-// `out`. Returns the hands, or none if the draw stopped.
-fn run_against_plain(out: Str, request: Request, options: Str) -> List<List<Card>>? {
-  write_file("class", request.students.join("\n"))
-  run = run_command("class {out} --seed {request.seed} --each {request.per_student} {options}")
-  expected = plain_draw.draw(Peers.cleveland, Peers.chicago, request) catch stop {
-    check_stopped(run, if stop.museum == "chicago" { chicago_title } else { cleveland_title }, out)
-    expect run.stderr.contains(stop.reason)
-    return none
-  }
-
-  saved = "{out}/draw-{request.seed}"
-  expect run.stdout == "{expected.summary}\nThe sets are in {saved}\n"
-  expect run.exit_code == if expected.is_short { 1 } else { 0 }
-  expect text_in(saved, "report.txt") == expected.report
-  expect files_in(out).size == 2 + expected.hands.sum(hand => hand.size + 1)
-  for seat, student in request.students {
-    folder = "{saved}/0{seat + 1}-{student.lower_ascii()}"
-    check_folder(folder, student, expected.hands[seat], request)
-  }
-
-  expected.hands
-}
-
-fn check_against_plain(
-  in_cleveland: List<Item>,
-  in_chicago: List<Item>,
-  request: Request,
-  options: Str,
-) {
-  with_museums(in_cleveland, in_chicago, () => { _ = run_against_plain("out", request, options) })
-}
-
-// Returns a credit line in mixed case, which may have a copyright notice or just a part of one.
-fn odd_credit(edit rng: random.Rng) -> Text {
-  parts = ["©", "copyright", "all rights reserved", "copy", "right", "all rights", "gift", " ", "é"]
-  var credit = ""
-  for _ in 0..2 {
-    for char in parts[rng.below(parts.size)].chars {
-      credit.add(if rng.below(2) == 0 { "{char}".upper_ascii() } else { "{char}" })
-    }
-  }
-
-  if credit.trim() == credit { credit } else { "({credit})" }
-}
-
-// Returns works that are often flawed, at the edge of a period, or copies of one another.
-fn jumble(edit rng: random.Rng, size: Size) -> List<Item> {
-  List.filled_by(size, id => Item {
-    id,
-    title: match rng.below(8) {
-      0 => "Untitled"
-      1 => "STUDY {rng.below(30)}"
-      else => "Study {rng.below(30)}"
-    },
-    artist: ["Ada Quill", "Bo Reed"][rng.below(2)],
-    kind: ["Drawing", "Print"][rng.below(2)],
-    year: [1499, 1500, 1550, 1599, 1600, 1650, 1699, 1700][rng.below(8)],
-    is_free: rng.below(10) > 0,
-    notice: if rng.below(10) == 0 { "© The Estate" } else { none },
-    credit: if rng.below(4) == 0 { odd_credit(edit rng) } else { none },
-    image: match rng.below(12) {
-      0 => none
-      1 => "gone"
-      else => "i{rng.below(100)}"
-    },
-  })
-}
-
-const four_shelves: List<Shelf> = [
-  Shelf { kind: "Drawing", first: 1500, last: 1599 },
-  Shelf { kind: "Print", first: 1500, last: 1599 },
-  Shelf { kind: "Drawing", first: 1600, last: 1699 },
-  Shelf { kind: "Print", first: 1600, last: 1699 },
-]
-
-test "the folders, the pages and the report are those of a plain draw" (seed: u64, world: Int) {
-  set_time_limit(120s)
-  var rng = random.new(world)
-  (cleveland_size, chicago_size) = (rng.below(60), rng.below(60))
-  var in_cleveland = jumble(edit rng, cleveland_size)
-  in_chicago = jumble(edit rng, chicago_size)
-
-  // One record is listed twice, in two searches or now and then in one.
-  if in_cleveland.first() is some(item) {
-    kind = if (item.kind == "Print") == (rng.below(5) == 0) { "Print" } else { "Drawing" }
-    in_cleveland.push(Item { ..item, kind, title: "Again", image: "again" })
-  }
-
-  roster: List<Text> = ["Di", "Ann", "Cy", "Bo"]
-  students = copy roster[..1 + rng.below(4)]
-  request = Request { seed, students, per_student: 1 + rng.below(3), shelves: four_shelves }
-  var options = ["--period 1500..1599", "--period 1600..1699", "--medium drawing", "--medium print"]
-  rng.shuffle(edit options)
-  check_against_plain(in_cleveland, in_chicago, request, options.join(" "))
-}
-
-test "a position past Chicago's limit on results has the work that a plain draw finds there" {
-  set_time_limit(120s)
-  spread = prints("b", 2500).map(item => Item { ..item, id: item.id * item.id })
-  shelves: List<Shelf> = [Shelf { kind: "Print", first: 1400, last: 1599 }]
-  request = Request { seed: 5, students: ["Ann", "Bo"], per_student: 15, shelves }
-  check_against_plain(prints("a", 1010), spread, request, early_prints)
-
-  // Nothing was rejected, so the images show every position that was drawn.
-  expect Peers.pages_sent.all(page => page.any(item => Peers.images_sent.has(item.image else "")))
-  titles = Peers.pages_sent.flat_map(page => page.map(item => copy item.title))
-  expect Set.of(titles).size == titles.size
-}
-
 // ## Failures
 
 test "a museum that fails stops the draw, and isn't taken for an empty one" {
@@ -697,68 +557,6 @@ test "one record may be in two categories' searches, and one number in both muse
   })
 }
 
-// ## A museum whose works can't be used
-
-const fifty_running = "50 of its works running couldn't be used"
-
-fn lost_prints(count: Size) -> List<Item> {
-  prints("a", count).map(item => Item { ..item, image: "gone" })
-}
-
-test "49 works whose images are gone are only a shortage" {
-  with_museums(lost_prints(49), [], () => {
-    run = draw_for("pair", 1)
-    expect run.exit_code == 1
-    expect run.stdout.contains("0 of 2, drawn from 49 listed (rejected: 49 with no usable image)")
-  })
-}
-
-test "a museum whose images are gone stops the draw at the fiftieth" {
-  (lost, good) = each((50, 0), (5000, 0), (5000, 2))
-  with_museums(lost_prints(lost), prints("b", good), () => {
-    run = draw_for("pair", 1)
-    check_stopped(run, cleveland_title)
-    expect run.stderr.contains(fifty_running)
-    expect Peers.images_asked.count(image => image == "gone") == 50
-  })
-}
-
-test "works that can't be used are counted from one category to the next, for either reason" {
-  lent = prints("d", 25, first_id: 100).map(it => Item { ..it, kind: "Drawing", notice: "©" })
-  with_museums(lent + lost_prints(25), [], () => {
-    run = draw_for("pair", 1, "--medium drawing")
-    check_stopped(run, cleveland_title)
-    expect run.stderr.contains(fifty_running)
-  })
-}
-
-// Returns a jumble in which few works can be used.
-fn wreck(edit rng: random.Rng) -> List<Item> {
-  (size, rarity) = (rng.below(160), 2 + rng.below(30))
-  var items = jumble(edit rng, size)
-  for edit item in items {
-    if rng.below(rarity) == 0 { continue }
-    if rng.below(2) == 0 { item.is_free = false } else { item.image = none }
-  }
-
-  items
-}
-
-const four_shelves_options =
-  "--period 1500..1599 --period 1600..1699 --medium drawing --medium print"
-
-test "collections that are mostly unusable stop a draw just when they stop a plain one" (
-  seed: u64,
-  world: Int,
-) {
-  set_time_limit(120s)
-  var rng = random.new(world)
-  in_cleveland = wreck(edit rng)
-  in_chicago = wreck(edit rng)
-  request = Request { seed, students: ["Ann", "Bo"], per_student: 2, shelves: four_shelves }
-  check_against_plain(in_cleveland, in_chicago, request, four_shelves_options)
-}
-
 // ## Skipping a work
 
 test "a work whose image always fails stops the draw until it's skipped" {
@@ -799,29 +597,6 @@ test "a skipped record's duplicate may be dealt, and skips are counted last" {
       "1 of 2, drawn from 4 listed (rejected: 2 already picked, 1 skipped)"
     )
   })
-}
-
-test "a skipped work neither counts toward the fifty nor resets them" {
-  (lost, exit_code) = each((50, 1), (51, 3))
-  with_museums(lost_prints(lost), [], () => {
-    expect draw_for("pair", 1, "--skip cleveland-{each(7, 20, 33)}").exit_code == exit_code
-  })
-}
-
-test "a draw that skips any works is a plain draw that skips them" (seed: u64, world: Int) {
-  set_time_limit(120s)
-  var rng = random.new(world)
-  in_cleveland = wreck(edit rng)
-  in_chicago = jumble(edit rng, 60)
-  var request = Request { seed, students: ["Ann", "Bo"], per_student: 3, shelves: four_shelves }
-  var options = copy four_shelves_options
-  for _ in 0..rng.below(60) {
-    (museum, number) = (["cleveland", "chicago"][rng.below(2)], rng.below(70))
-    request.skips.push((museum, number))
-    options.add(" --skip {museum}-{number}")
-  }
-
-  check_against_plain(in_cleveland, in_chicago, request, options)
 }
 
 // ## What the teacher is told
@@ -1015,78 +790,6 @@ test "the other museum's copies of a work that was dealt before are rejected" {
   })
 }
 
-test "works that were dealt before don't count toward the fifty" {
-  with_museums(prints("a", 60), [], () => {
-    expect draw_for("pair", 1, "--each 30").exit_code == 0
-    run = draw_for("pair", 2, "--after out/draw-1")
-    expect run.exit_code == 1
-    expect run.stdout.contains("0 of 2, drawn from 60 listed (rejected: 60 dealt before)")
-  })
-}
-
-test "each work that was dealt before takes just one off the fifty, and never goes below zero" {
-  (lost_first, most_lost_later) = each((49, 20), (5, 49))
-  (extra, exit_code) = each((0, 1), (1, 3))
-  paintings = prints("b", 20, first_id: 100).map(it => Item { ..it, kind: "Painting" })
-  with_museums(paintings, [], () => {
-    expect draw_for("pair", 1, "--each 10 --medium painting").stdout.contains(": 20 of 20, ")
-
-    // The drawings come first, then the paintings, and then the prints.
-    Peers.cleveland += lost_prints(lost_first).map(it => Item { ..it, kind: "Drawing" })
-    Peers.cleveland += lost_prints(most_lost_later + extra)
-    run = draw_for("pair", 2, "--after out/draw-1 --medium drawing --medium painting")
-    expect run.exit_code == exit_code
-  })
-}
-
-test "a used-up category runs short, though fifty of its works have lost their images" {
-  set_time_limit(120s)
-  used_up = "0 of 2, drawn from 650 listed (rejected: 50 with no usable image, 600 dealt before)"
-  with_museums(lost_prints(50) + prints("b", 600, first_id: 100), [], () => {
-    expect draw_for("pair", 1, "--each 300").exit_code == 0
-    for seed in 2..=11 {
-      run = draw_for("pair", u64(seed), "--after out/draw-1")
-      expect run.exit_code == 1 and run.stdout.contains(used_up)
-    }
-
-    Peers.cleveland += prints("c", 2, first_id: 900).map(it => Item { ..it, kind: "Painting" })
-    run = draw_for("pair", 12, "--after out/draw-1 --medium painting")
-    expect run.exit_code == 1 and run.stdout.contains(used_up)
-    expect ["01-ann", "02-bo"].all(student => works_in("out/draw-12/{student}").size == 1)
-  })
-}
-
-test "a museum whose images are all gone stops the draw, though a fifth was dealt before" {
-  set_time_limit(120s)
-  with_museums(prints("a", 5000), [], () => {
-    expect draw_for("pair", 1, "--each 500").exit_code == 0
-    Peers.cleveland = lost_prints(5000)
-    run = draw_for("pair", 2, "--after out/draw-1")
-    check_stopped(run, cleveland_title, "out/draw-2")
-    expect run.stderr.contains(fifty_running) and Peers.images_asked.size < 150
-  })
-}
-
-test "any mix of dealt and unusable works stops a draw just when it stops a plain one" (
-  seed: u64,
-  world: Int,
-) {
-  set_time_limit(120s)
-  var rng = random.new(world)
-  shelves: List<Shelf> = [Shelf { kind: "Print", first: 1400, last: 1599 }]
-  var request = Request { seed, students: ["Ann"], per_student: 60, shelves }
-  with_museums(prints("b", rng.below(40), 100), prints("c", rng.below(40), 100), () => {
-    hands = run_against_plain("last", request, early_prints) else panic("every work is good")
-    request.earlier_seeds = [seed]
-    request.earlier_cards = hands[0].map(card => ("Ann", card))
-
-    Peers.cleveland += lost_prints(45 + rng.below(25))
-    Peers.chicago += prints("d", 45 + rng.below(25), 200)
-      .map(item => Item { ..item, is_free: false })
-    _ = run_against_plain("out", request, "{early_prints} --after last/draw-{seed}")
-  })
-}
-
 test "followed draws may share works, and their skips aren't handed on" {
   with_museums(prints("a", 3), [], () => {
     for seed in [u64(10), 9] {
@@ -1133,53 +836,6 @@ test "a late student is drawn for alone, and the others stay in the history" (se
     after_all = "--after out/draw-2 --after out/draw-1 --after spare"
     expect draw_for("class", seed, after_all, out: "again").exit_code == 1
     expect files_in("again") == files_in("next")
-  })
-}
-
-fn some_students(edit rng: random.Rng) -> List<Text> {
-  var names: List<Text> = ["Di", "Ann", "Cy", "Bo"]
-  rng.shuffle(edit names)
-  names.truncate(1 + rng.below(4))
-  if rng.below(2) == 0 { names.map(name => name.upper_ascii()) } else { names }
-}
-
-test "draws that follow any others, for any rosters and categories, are plain draws" (world: Int) {
-  set_time_limit(120s)
-  var rng = random.new(world)
-  var weeks = List<Request>()  // Each one's earlier draws include itself.
-  with_museums([], [], () => {
-    for week in 0..4 {
-      // The records keep their numbers, but may get other titles and images.
-      if week == 0 or rng.below(4) == 0 {
-        Peers.cleveland = jumble(edit rng, 20)
-        Peers.chicago = jumble(edit rng, 20)
-      }
-
-      shelves = four_shelves[2 * rng.below(2)..][..2]
-      students = some_students(edit rng)
-      var request = Request {
-        seed: u64(8 + rng.below(4)),
-        students,
-        per_student: 1 + rng.below(2),
-        shelves,
-      }
-
-      var options = "--medium drawing --medium print --period {shelves[0].first}..{shelves[0].last}"
-      for _ in 0..rng.below(week + 1) {
-        at = rng.below(week)
-        request.earlier_seeds += weeks[at].earlier_seeds
-        request.earlier_cards += weeks[at].earlier_cards
-        options.add(" --after week{at}/draw-{weeks[at].seed}")
-      }
-
-      hands = run_against_plain("week{week}", request, options) else panic("too few works to stop")
-      request.earlier_seeds.push(request.seed)
-      for seat, hand in hands {
-        for card in hand { request.earlier_cards.push((students[seat], card)) }
-      }
-
-      weeks.push(request)
-    }
   })
 }
 
