@@ -9,10 +9,10 @@ import ./chicago
 import ./cleveland
 import ./deal
 import ./history { History }
+import ./images
 import ./picks { Pick, Picks }
 import ./positions { Positions }
 import ./roster { Student }
-import ./service
 import ./turns
 import ./works { Museum, RecordId, Work }
 
@@ -150,12 +150,12 @@ fn Museums.work_at(self, edit results: Results, position: Size) -> Work {
 }
 
 fn Museums.image_of(self, work: Work) -> List<u8>? {
-  images = match work.museum {
+  host = match work.museum {
     :cleveland => @cleveland.images
     :chicago => @chicago.images
   }
 
-  service.fetch_jpeg(images, work.image_address) catch e {
+  images.fetch_jpeg(host, work.image_address) catch e {
     advice = "Try again, and add --skip {work.record_id()} if it keeps failing."
     fail MuseumFailure {
       museum: work.museum,
@@ -186,7 +186,7 @@ fn Museums.consider<E>(
       :skipped => is_skipped(work, skipped)
       :unclear_terms => work.terms != :public_domain
       :other_period => not was_begun_in(work, category)
-      :no_image => service.fetch_jpeg(_, work.image_address) returned none
+      :no_image => images.fetch_jpeg(_, work.image_address) returned none
       :dealt_before => picks.Picks.refusal(_, work) returned some(:dealt_before)
         or picks.Picks.offer(_, work, _, _) returned some(:dealt_before)
       :duplicate => picks.Picks.refusal(_, work) returned some(:duplicate)
@@ -196,7 +196,7 @@ fn Museums.consider<E>(
 
   // A skipped work is rejected as that, whatever else is wrong with it or its image.
   claim if is_skipped(work, skipped) {
-    succeeds and result == :skipped and service.fetch_jpeg never called
+    succeeds and result == :skipped and images.fetch_jpeg never called
   }
 
   if skipped.has(work.record_id()) { return :skipped }
@@ -278,7 +278,7 @@ fn Museums.fill<E>(
   }
 
   claim if succeeds {
-    web.Client.get never failed and service.fetch_jpeg never failed
+    web.Client.get never failed and images.fetch_jpeg never failed
   }
 
   category = plan.categories[index]
@@ -294,7 +294,7 @@ fn Museums.fill<E>(
       <= 49 * tally.picked + dealt_before(tally) + streaks.total()
     invariant adds_to(old accepted, accepted, index, category)
     invariant if leaves_out(old accepted, plan.skipped) { leaves_out(accepted, plan.skipped) }
-    invariant web.Client.get never failed and service.fetch_jpeg never failed
+    invariant web.Client.get never failed and images.fetch_jpeg never failed
 
     work = @work_at(edit results, undrawn.next(edit rng) else break)
     verdict = @consider(edit accepted, work, plan.skipped, category, index, keep_image)
@@ -369,7 +369,7 @@ pub fn Museums.draw<E>(self, plan: Plan, keep_image: fn(Str, [u8]) fails E) -> D
 
   // A search, a page or an image that fails stops the draw, since to go on would change it.
   claim if succeeds {
-    web.Client.get never failed and service.fetch_jpeg never failed
+    web.Client.get never failed and images.fetch_jpeg never failed
   }
 
   var accepted = Picks.new(plan.history), streaks = Streaks {}, tallies = List<Tally>()

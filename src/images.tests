@@ -9,12 +9,13 @@ const jpeg: List<u8> = concat([
 const real_jpeg: [u8] = embed "sample.jpg"  // 8 by 8 pixels, from Go's encoder
 
 fn fetch(replies: List<web.SendResult>, address: Str = "https://img.example/a.jpg") -> List<u8>? {
-  with Http = web.FakeHttp { replies } { fetch_jpeg(client("https://img.example"), address) }
+  with Http = web.FakeHttp { replies } {
+    fetch_jpeg(service.client("https://img.example"), address)
+  }
 }
 
-fn image(body: [u8], maybe_truncated: Bool = false) -> web.SendResult {
-  :response(response) =
-    web.reply(200, "", [("content-type", "image/jpeg")]) else panic("no response")
+fn image(body: [u8], maybe_truncated: Bool = false, label: Str = "image/jpeg") -> web.SendResult {
+  :response(response) = web.reply(200, "", [("content-type", label)]) else panic("no response")
   :response(web.Response { ..response, body: copy body, maybe_truncated })
 }
 
@@ -54,7 +55,8 @@ test "a redirect within the host is followed, however it's written" {
   }
 
   with Http = edit http {
-    expect fetch_jpeg(client("https://img.example/art"), "https://img.example/art/a.jpg") == jpeg
+    expect fetch_jpeg(service.client("https://img.example/art"), "https://img.example/art/a.jpg")
+      == jpeg
   }
 
   expect http.sent[1].url == "https://img.example/art/b%20c.jpg"
@@ -64,11 +66,6 @@ test "a redirect whose body broke off still leads to an image, and never gives o
   broken = web.SendResult.truncated(302, :ended_early)
   expect fetch(List.filled(5, broken) + [image(jpeg)]) == jpeg
   expect fetch(List.filled(5, broken) + [web.reply(404)]) fails error.Error { .. }
-}
-
-fn labeled(label: Str, body: [u8]) -> web.SendResult {
-  :response(response) = web.reply(200, "", [("content-type", label)]) else panic("no response")
-  :response(web.Response { ..response, body: copy body })
 }
 
 const other_kinds: List<List<u8>> = [
@@ -85,12 +82,11 @@ const other_kinds: List<List<u8>> = [
 test "a PNG, GIF, WebP or TIFF is unusable whatever its label, once all of its start has come" {
   start = each(other_kinds)
   label = each("image/jpeg", "image/png", "text/html")
-  expect fetch([labeled(label, concat([start, each("", "more")]))]) is none
+  expect fetch([image(concat([start, each("", "more")]), label: label)]) is none
   for size in 0..start.size {
-    expect fetch([labeled(label, start[..size])]) fails error.Error { .. }
-    expect fetch([labeled(label, concat([start[..size], " is back soon"]))]) fails error.Error {
-      ..,
-    }
+    expect fetch([image(start[..size], label: label)]) fails error.Error { .. }
+    notice = concat([start[..size], " is back soon"])
+    expect fetch([image(notice, label: label)]) fails error.Error { .. }
   }
 }
 
@@ -100,7 +96,7 @@ test "another kind of image is unusable after a redirect too" {
 
 test "anything else that's labeled as an image is a failure" {
   body = each("\0\0\0\0", "<svg/>", "BM", "RIFF1234WAVE", "GIFT SHOP", " GIF89a")
-  expect fetch([labeled(each("image/jpeg", "image/png"), body)]) fails error.Error { .. }
+  expect fetch([image(body, label: each("image/jpeg", "image/png"))]) fails error.Error { .. }
 }
 
 test "an image on another host isn't fetched" {
