@@ -5,6 +5,7 @@ import rate_limit
 import settings
 import web
 import ./categories { Category, Medium }
+import ./reuse
 import ./service { Page, page_size, text_of }
 import ./works { Work }
 
@@ -151,19 +152,17 @@ fn Service.read_work(self, record: json.Node) -> Work {
   claim if succeeds {
     (result.terms == :public_domain)
       == (record.at("is_public_domain").as_bool() == true
-        and service.is_null_or_blank(record.at("copyright_notice"))
-        and not works.is_copyright_notice(result.credit))
+        and reuse.is_null_or_blank(record.at("copyright_notice"))
+        and not reuse.mentions_copyright(result.credit))
   }
 
   id = record.at("id").int()
   credit = text_of(record.at("credit_line"))
-  is_free = record.at("is_public_domain").as_bool() == true
-    and not service.has_notice(record.at("copyright_notice"))
-    and not works.is_copyright_notice(credit)
+  is_marked_free = record.at("is_public_domain").as_bool() == true
   Work {
     museum: :chicago,
     id,
-    terms: if is_free { :public_domain } else { :unclear },
+    terms: reuse.terms_of(is_marked_free, record.at("copyright_notice"), credit),
     title: text_of(record.at("title")),
     artist: text_of(record.at("artist_title")),
     attribution: text_of(record.at("artist_display")).lines().join(", "),

@@ -3,6 +3,7 @@ import json
 import settings
 import web
 import ./categories { Category, Medium }
+import ./reuse
 import ./service { Page, page_size, text_of }
 import ./works { Work }
 
@@ -61,14 +62,12 @@ fn Service.read_work(self, record: json.Node) -> Work {
   claim if succeeds {
     (result.terms == :public_domain)
       == (record.at("share_license_status").as_text() == "CC0"
-        and service.is_null_or_blank(record.at("copyright"))
-        and not works.is_copyright_notice(result.credit))
+        and reuse.is_null_or_blank(record.at("copyright"))
+        and not reuse.mentions_copyright(result.credit))
   }
 
   credit = text_of(record.at("creditline"))
-  is_free = record.at("share_license_status").as_text() == "CC0"
-    and not service.has_notice(record.at("copyright"))
-    and not works.is_copyright_notice(credit)
+  is_marked_free = record.at("share_license_status").as_text() == "CC0"
 
   creators = record.at("creators")
   makers = creators.as_list()?.map(creator => attribution_to(creator)) else []
@@ -76,7 +75,7 @@ fn Service.read_work(self, record: json.Node) -> Work {
   Work {
     museum: :cleveland,
     id: record.at("id").int(),
-    terms: if is_free { :public_domain } else { :unclear },
+    terms: reuse.terms_of(is_marked_free, record.at("copyright"), credit),
     title: text_of(record.at("title")),
     artist: name_of(creators.item(0)),
     attribution: makers.filter(maker => not maker.is_empty()).join("; "),

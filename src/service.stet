@@ -48,12 +48,3 @@ pub fn count_of(node: json.Node) -> Size {
 
 // Returns a caption's text, which is empty if the museum has none.
 pub fn text_of(node: json.Node) -> Text { (node.as_text() else "").trim() }
-
-pub spec fn is_null_or_blank(node: json.Node) -> Bool {
-  not node.has_value() or (node.as_text() is some(text) and text.is_blank())
-}
-
-// A copyright notice of any form casts doubt on a work that's marked as free.
-pub fn has_notice(node: json.Node) -> Bool {
-  node.has_value() and not (node.as_text() is some(text) and text.is_blank())
-}

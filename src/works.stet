@@ -1,21 +1,11 @@
 // What the draw knows about a work of art, whichever museum it comes from.
 import text_search
 import unicode
+import ./reuse { Terms }
 
 pub table Museum | title: Str {
   cleveland      | "The Cleveland Museum of Art"
   chicago        | "The Art Institute of Chicago"
-}
-
-// Anything short of the museum's plain word that a work is free to reuse is unclear.
-pub type Terms = public_domain | unclear
-
-const notice_wordings: List<Text> = ["©", "copyright", "all rights reserved"]
-
-// A page shows any run of spaces or line breaks as one space, so that's how a credit is read.
-pub fn is_copyright_notice(credit: Str) -> Bool {
-  plain = unicode.words(text_search.fold(credit)).join(" ")
-  notice_wordings.any(wording => plain.contains(wording))
 }
 
 // A text is empty where the museum doesn't give it.

@@ -75,11 +75,6 @@ test "an artist is anonymous whatever their trade or country, unless they're nam
   expect name_of("Nadar ({kind} {nobody})", "Portrait") is not none
 }
 
-test "a credit is a notice in any case or spacing, but not in other words" {
-  expect is_copyright_notice(each("Gift,©1931", "COPYRİGHT", "All\u{a0}Rights \n Reserved"))
-  expect not is_copyright_notice(each("", "(c) 1931", "Some rights reserved", "A copy, right half"))
-}
-
 test "a record's id is read back as it's written" (museum: Museum, number: Size) {
   id = RecordId { museum, number }
   expect RecordId.read("{id}") == id
