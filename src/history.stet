@@ -1,6 +1,7 @@
 // Who was dealt what in earlier draws.
 import json { Json }
 import ./aliases { Alias }
+import ./identity { Identity, KnownWorks }
 import ./works { Museum, RecordId }
 
 // The artist and title are kept as they were given, so that a saved history survives a change in
@@ -16,7 +17,11 @@ pub data Dealt {
 
 pub fn Dealt.record_id(self) -> RecordId { RecordId { museum: @museum, number: @id } }
 
-pub fn Dealt.name(self) -> Text? { works.shared_name(@artist, @title) }
+pub fn Dealt.artist_and_title(self) -> Text? { works.plain_artist_and_title(@artist, @title) }
+
+fn Dealt.identity(self) -> Identity {
+  Identity { record: @record_id(), artist_and_title: @artist_and_title(), image_hash: @image_hash }
+}
 
 // Two draws may have the same seed, so it takes the works to tell them apart.
 pub data PastDraw is Json { seed: u64, works: List<Dealt> }
@@ -64,34 +69,12 @@ fn Recipient.former(student: Str, seed: u64) -> Recipient {
 // All the draws that a new one follows. One may be here both with and without former aliases.
 pub type History {
   pub readonly draws: Set<PastDraw> = Set(),
-  pub readonly records: Set<RecordId> = Set(),
-  pub readonly names: Set<Text> = Set(),
-  pub readonly image_hashes: Set<Text> = Set(),
+  pub readonly known: KnownWorks,
   by_student: Map<Recipient, Set<RecordId>> = Map(),
 }
-  claim every draw in @draws {
-    every dealt in draw.works {
-      @records.has(dealt.record_id())
-        and @image_hashes.has(dealt.image_hash)
-        and if dealt.name() is some(name) { @names.has(name) }
-    }
-  }
-
-  // The sets hold nothing else, so they never turn away a new work.
-  claim every id in @records {
-    any draw in @draws {
-      any dealt in draw.works { dealt.record_id() == id }
-    }
-  }
-  claim every name in @names {
-    any draw in @draws {
-      any dealt in draw.works { dealt.name() == name }
-    }
-  }
-  claim every hash in @image_hashes {
-    any draw in @draws {
-      any dealt in draw.works { dealt.image_hash == hash }
-    }
+  // It knows every work that was dealt, and their duplicates, and never turns away a new work.
+  claim every work: Identity {
+    @known.has(work) == any draw in @draws { repeats(work, draw.works) }
   }
 
   // An alias's stem is credited with just the records that were dealt under it.
@@ -101,6 +84,14 @@ pub type History {
         == any draw in @draws { gives(draw.seed, draw.works, key, id) }
     }
   }
+
+spec fn repeats(work: Identity, earlier: [Dealt]) -> Bool {
+  any dealt in earlier {
+    work.record == dealt.record_id()
+      or (dealt.artist_and_title() is some(words) and work.artist_and_title == words)
+      or work.image_hash == dealt.image_hash
+  }
+}
 
 spec fn is_credited(
   by_student: Map<Recipient, Set<RecordId>>,
@@ -116,7 +107,7 @@ spec fn gives(seed: u64, dealt: [Dealt], key: Recipient, id: RecordId) -> Bool {
   }
 }
 
-pub fn History.new() -> History { History {} }
+pub fn History.new() -> History { History { known: KnownWorks.new() } }
 
 pub fn History.add(edit self, draw: PastDraw) {
   claim every past: PastDraw { @draws.has(past) == ((old @draws).has(past) or past == draw) }
@@ -124,24 +115,8 @@ pub fn History.add(edit self, draw: PastDraw) {
   if @draws.has(draw) { return }
 
   for at, dealt in draw.works {
-    invariant @records.has_all(old @records) and @names.has_all(old @names)
-    invariant @image_hashes.has_all(old @image_hashes)
-    invariant every done in draw.works[..at] {
-      @records.has(done.record_id())
-        and @image_hashes.has(done.image_hash)
-        and if done.name() is some(name) { @names.has(name) }
-    }
-
-    invariant every id in @records {
-      (old @records).has(id) or any done in draw.works { done.record_id() == id }
-    }
-
-    invariant every name in @names {
-      (old @names).has(name) or any done in draw.works { done.name() == name }
-    }
-
-    invariant every hash in @image_hashes {
-      (old @image_hashes).has(hash) or any done in draw.works { done.image_hash == hash }
+    invariant every work: Identity {
+      @known.has(work) == ((old @known).has(work) or repeats(work, draw.works[..at]))
     }
 
     invariant every key: Recipient {
@@ -151,9 +126,7 @@ pub fn History.add(edit self, draw: PastDraw) {
       }
     }
 
-    @records.add(dealt.record_id())
-    @image_hashes.add(dealt.image_hash)
-    if dealt.name() is some(name) { @names.add(name) }
+    @known.add(dealt.identity())
     recipient = Recipient { seed: draw.seed, stem: aliases.stem(dealt.alias) }
     @by_student.get_or_insert(recipient, Set()).add(dealt.record_id())
   }

@@ -11,7 +11,7 @@ test "a student's works are counted by record, under any spelling that a roster 
   expect ["JOSÉ", "Jose", "bo", "Cy"].map(name => earlier.works_had(name)) == [2, 0, 1, 0]
 
   // Both forms of the record that changed are still known.
-  expect earlier.names.size == 2 and earlier.image_hashes.size == 2
+  expect earlier.known.artists_and_titles.size == 2 and earlier.known.image_hashes.size == 2
 }
 
 test "a student's works add up from one alias to the next, and each counts once" {

@@ -44,7 +44,7 @@ test "two portraits by unidentified photographers are two works" {
   }
 }
 
-test "works with no name aren't duplicates of each other" {
+test "untitled works aren't duplicates of each other" {
   var picks = Picks.new(History.new())
   for id in 0..3 {
     work = Work { ..melencolia(), id, title: "Untitled" }
@@ -67,7 +67,7 @@ fn following_melencolia() -> Picks {
   Picks.new(earlier)
 }
 
-test "an earlier draw's record or name is known without the image, unless its terms are unclear" {
+test "a dealt record, or artist and title, is known without the image, unless terms are unclear" {
   picks = following_melencolia()
   expect picks.refusal(Work { ..melencolia(), title: "Renamed" }) == :dealt_before
   expect picks.refusal(Work { ..melencolia(), museum: :chicago, id: 9 }) == :dealt_before

@@ -4,7 +4,7 @@ import ./works { Work }
 const prints = Category { period: Period { first: 1400, last: 1599 }, medium: :print }
 
 fn page_of(work: Work, per_student: Int = 1) -> Text {
-  pick = Pick { work, name: none, image_hash: "", category: 0 }
+  pick = Pick { work, artist_and_title: none, image_hash: "", category: 0 }
   page("Ann <3", [pick], [prints], per_student).text()
 }
 

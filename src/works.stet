@@ -54,11 +54,11 @@ fn is_anonymous(artist: [Text]) -> Bool {
     or artist.first_items(2).any(word => word is "anonymous" | "unknown" | "unidentified")
 }
 
-pub fn Work.name(self) -> Text? { shared_name(@artist, @title) }
+pub fn Work.artist_and_title(self) -> Text? { plain_artist_and_title(@artist, @title) }
 
 // Returns what every copy of a work has in common, such as two impressions of one print: its
 // artist and title. Returns none if those don't single out a work, as "Untitled" doesn't.
-pub fn shared_name(given_artist: Str, given_title: Str) -> Text? {
+pub fn plain_artist_and_title(given_artist: Str, given_title: Str) -> Text? {
   artist = plain_words(without_asides(given_artist))
   title = run_together(plain_words(given_title))
   if placeholder_titles.has(title) or is_anonymous(artist) { return none }

@@ -1,15 +1,15 @@
-fn name_of(artist: Str, title: Str) -> Text? {
-  Work { museum: :chicago, id: 1, terms: :public_domain, artist, title }.name()
+fn compared_as(artist: Str, title: Str) -> Text? {
+  Work { museum: :chicago, id: 1, terms: :public_domain, artist, title }.artist_and_title()
 }
 
-test "a name ignores case, accents, spacing and punctuation" {
-  expect name_of("Albrecht Dürer", "Knight, Death, and the Devil")
+test "an artist and a title are compared without case, accents, spacing or punctuation" {
+  expect compared_as("Albrecht Dürer", "Knight, Death, and the Devil")
     == "albrechtdurer/knightdeathandthedevil"
-  expect name_of("ALBRECHT  DURER", " Knight, Death and the Devil.")
+  expect compared_as("ALBRECHT  DURER", " Knight, Death and the Devil.")
     == "albrechtdurer/knightdeathandthedevil"
 }
 
-test "two spellings of one artist or title give one name" {
+test "two spellings of one artist or title are the same" {
   (one, other) = each(
     ("The Artist's Mother", "The Artists Mother"),
     ("J.M.W. Turner", "JMW Turner"),
@@ -17,8 +17,8 @@ test "two spellings of one artist or title give one name" {
     ("Le Bœuf", "Le Boeuf"),
     ("Melen\u{ad}colia\u{200e}", "Melencolia"),
   )
-  expect name_of(one, "Hare") == name_of(other, "Hare")
-  expect name_of("Goya", one) == name_of("Goya", other)
+  expect compared_as(one, "Hare") == compared_as(other, "Hare")
+  expect compared_as("Goya", one) == compared_as("Goya", other)
 }
 
 table Spelling      | written: Str | plain: Str {
@@ -38,41 +38,41 @@ table Spelling      | written: Str | plain: Str {
   invisible         | "\u{200b}"   | ""
 }
 
-test "any spelling has the name that its plain letters have" (spellings: List<Spelling>) {
+test "any spelling is the same as its plain letters" (spellings: List<Spelling>) {
   written = spellings.map(it => it.written).join("")
   plain = spellings.map(it => it.plain).join("")
-  expect name_of(written, "Hare") == name_of(plain, "Hare")
-  expect name_of("Goya", written) == name_of("Goya", plain)
+  expect compared_as(written, "Hare") == compared_as(plain, "Hare")
+  expect compared_as("Goya", written) == compared_as("Goya", plain)
 }
 
-test "plates with different numbers have different names" {
-  var names = Set<Text>()
+test "plates with different numbers are different works" {
+  var seen = Set<Text>()
   for first in 0..30 {
     for rest in ["", "-1", ", 2", " 12", ".1.2"] {
-      expect names.add(name_of("Goya", "Plate {first}{rest}") else panic("it has no name"))
+      expect seen.add(compared_as("Goya", "Plate {first}{rest}") else panic("it's untitled"))
     }
   }
 }
 
-test "different titles have different names, in any script" {
-  expect name_of("Goya", "Plate 1") != name_of("Goya", "Plate 2")
-  expect name_of("北斎", "凱風快晴") != name_of("北斎", "山下白雨")
+test "different titles are told apart, in any script" {
+  expect compared_as("Goya", "Plate 1") != compared_as("Goya", "Plate 2")
+  expect compared_as("北斎", "凱風快晴") != compared_as("北斎", "山下白雨")
 }
 
-test "an untitled or anonymous work has no name" {
-  expect name_of("Degas", each("", "Untitled", "[untitled]")) is none
-  expect name_of(each("", "Anonymous", "Unknown Artist", "Artist unknown"), "Portrait") is none
-  expect name_of("Unidentified artist", "Portrait") is none
+test "an untitled or anonymous work isn't compared by artist and title" {
+  expect compared_as("Degas", each("", "Untitled", "[untitled]")) is none
+  expect compared_as(each("", "Anonymous", "Unknown Artist", "Artist unknown"), "Portrait") is none
+  expect compared_as("Unidentified artist", "Portrait") is none
 }
 
 test "an artist is anonymous whatever their trade or country, unless they're named" {
   nobody = each("Anonymous", "unknown", "Unidentified")
   kind = each("artist", "Maker", "Photographer", "engraver", "Italian")
-  expect name_of("{nobody} {kind}", "Portrait") is none
-  expect name_of("{kind}, {nobody}", "Portrait") is none
-  expect name_of("{nobody} {kind}, 16th century", "Portrait") is none
-  expect name_of("Nadar and {nobody} {kind}", "Portrait") is not none
-  expect name_of("Nadar ({kind} {nobody})", "Portrait") is not none
+  expect compared_as("{nobody} {kind}", "Portrait") is none
+  expect compared_as("{kind}, {nobody}", "Portrait") is none
+  expect compared_as("{nobody} {kind}, 16th century", "Portrait") is none
+  expect compared_as("Nadar and {nobody} {kind}", "Portrait") is not none
+  expect compared_as("Nadar ({kind} {nobody})", "Portrait") is not none
 }
 
 test "a record's id is read back as it's written" (museum: Museum, number: Size) {
