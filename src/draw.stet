@@ -5,18 +5,17 @@ import sha256
 import system
 import web
 import ./categories { Category }
-import ./chicago
-import ./cleveland
 import ./deal
 import ./history { History }
 import ./images
-import ./picks { Pick, Picks }
+import ./museums { Museums }
+import ./picks { Pick, Picks, Rejection }
 import ./positions { Positions }
+import ./results { Results }
 import ./roster { Student }
+import ./streaks { Streaks }
 import ./turns
-import ./works { Museum, RecordId, Work }
-
-pub data Museums { cleveland: cleveland.Service, chicago: chicago.Service }
+import ./works { RecordId, Work }
 
 // `wanted` is the number of works in each category, for the whole class.
 pub data Plan {
@@ -29,15 +28,6 @@ pub data Plan {
 } where students.size > 0
 
 fn Plan.works_had(self, seat: Size) -> Size { @history.works_had(@students[seat].name) }
-
-pub table Rejection | reason: Str {
-  unclear_terms     | "with unclear reuse terms"
-  no_image          | "with no usable image"
-  dealt_before      | "dealt before"
-  duplicate         | "already picked"
-  other_period      | "outside the period"
-  skipped           | "skipped"
-}
 
 // `listed` is how many works the museums' searches counted.
 pub data Tally { category: Category, listed: Size, picked: Size, rejected: List<Rejection> }
@@ -67,112 +57,9 @@ spec fn is_skipped(work: Work, skipped: Set<RecordId>) -> Bool {
   skipped.has(RecordId { museum: work.museum, number: work.id })
 }
 
-pub data MuseumFailure { museum: Museum, message: Text }
-
-// With this many unusable works running, the fault is the museum's, and to go on could read all of
-// its catalog.
-const streak_limit = 50
-
-// How many of each museum's works couldn't be used since its last pick, in any category. Each work
-// that was dealt before takes one off, since a used-up category has no picks left to end a streak.
-type Streaks { cleveland: Streak = 0, chicago: Streak = 0 }
-type Streak = Int where 0 <= it < streak_limit
-
-spec fn Streaks.total(self) -> Int { @cleveland + @chicago }
-
-// `rejection` is none for a pick.
-fn Streaks.note(edit self, museum: Museum, rejection: Rejection?) {
-  edit streak = match museum {
-    :cleveland => @cleveland
-    :chicago => @chicago
-  }
-
-  match rejection {
-    none => streak = 0
-    some(:unclear_terms | :no_image) => streak = Streak.of(streak + 1) else fail MuseumFailure {
-      museum,
-      message: "{streak_limit} of its works running couldn't be used",
-    }
-    some(:dealt_before) => streak = max(streak - 1, 0)
-    some(:duplicate | :other_period | :skipped) => {}
-  }
-}
-
-// One category's results, and the works on the pages that have been fetched, by position.
-type Results {
-  in_cleveland: cleveland.Search,
-  in_chicago: chicago.Search,
-  fetched: Map<Int, Work> = Map(),
-  position_of: Map<RecordId, Int> = Map(),
-}
-  // No record is at two positions.
-  claim every position, work in @fetched { @position_of.get(work.record_id()) == position }
-
-// A record that turns up twice has taken the place of another, which could then never be drawn.
-fn Results.add(edit self, position: Int, take work: Work) {
-  if @position_of.has(work.record_id()) {
-    fail MuseumFailure {
-      museum: work.museum,
-      message: "its order changed during the draw, and work {work.id} was listed twice",
-    }
-  }
-
-  @position_of[work.record_id()] = position
-  @fetched[position] = work
-}
-
-fn calling<T: Owned, E: Shown>(museum: Museum, call: fn() -> T fails E) -> T {
-  call() catch e { fail MuseumFailure { museum, message: "{e}" } }
-}
-
-fn Museums.search(self, category: Category) -> Results {
-  Results {
-    in_cleveland: calling(:cleveland, () => @cleveland.search(category)),
-    in_chicago: calling(:chicago, () => @chicago.search(category)),
-  }
-}
-
-fn Museums.work_at(self, edit results: Results, position: Size) -> Work {
-  if results.fetched.get(position) is some(work) { return work }
-
-  boundary = results.in_cleveland.total
-  (offset, page) = if position < boundary {
-    (0, calling(:cleveland, () => @cleveland.page_holding(results.in_cleveland, position)))
-  } else {
-    (
-      boundary,
-      calling(:chicago, () => @chicago.page_holding(edit results.in_chicago, position - boundary)),
-    )
-  }
-
-  for at, work in page.works { results.add(offset + page.start + at, work) }
-  page.works[position - offset - page.start]
-}
-
-fn Museums.image_of(self, work: Work) -> List<u8>? {
-  host = match work.museum {
-    :cleveland => @cleveland.images
-    :chicago => @chicago.images
-  }
-
-  images.fetch_jpeg(host, work.image_address) catch e {
-    advice = "Try again, and add --skip {work.record_id()} if it keeps failing."
-    fail MuseumFailure {
-      museum: work.museum,
-      message: "the image of work {work.id}: {e}. {advice}",
-    }
-  }
-}
-
-table rejection_for(refusal: picks.Refusal) -> Rejection {
-  :unclear_terms => :unclear_terms
-  :dealt_before  => :dealt_before
-  :duplicate     => :duplicate
-}
-
 // Picks the work or says why not. Its image is only fetched if nothing else rules it out.
-fn Museums.consider<E>(
-  self,
+fn consider<E>(
+  museums: Museums,
   edit accepted: Picks,
   work: Work,
   skipped: Set<RecordId>,
@@ -200,12 +87,12 @@ fn Museums.consider<E>(
   }
 
   if skipped.has(work.record_id()) { return :skipped }
-  if accepted.refusal(work) is some(refusal) { return rejection_for(refusal) }
+  if accepted.refusal(work) is some(refusal) { return refusal }
   if not category.period.has(work) { return :other_period }
 
-  image = @image_of(work) else return :no_image
+  image = museums.image_of(work) else return :no_image
   image_hash = codec.hex(sha256.sha256(image))
-  if accepted.offer(work, image_hash, index) is some(refusal) { return rejection_for(refusal) }
+  if accepted.offer(work, image_hash, index) is some(refusal) { return refusal }
   keep_image(image_hash, image)
   none
 }
@@ -238,8 +125,8 @@ spec fn dealt_before(tally: Tally) -> Int {
 }
 
 // Draws for the category at `index` until it's full or has no positions left.
-fn Museums.fill<E>(
-  self,
+fn fill<E>(
+  museums: Museums,
   edit accepted: Picks,
   edit streaks: Streaks,
   plan: Plan,
@@ -263,7 +150,7 @@ fn Museums.fill<E>(
 
   // What's listed is all that both museums counted.
   claim if succeeds {
-    any Museums.search(_, searched) returned found {
+    any Results.search(_, searched) returned found {
       searched == result.category
         and result.listed == found.in_cleveland.total + found.in_chicago.total
     }
@@ -282,10 +169,8 @@ fn Museums.fill<E>(
   }
 
   category = plan.categories[index]
-  var results = @search(category)
-  listed = Size.of(results.in_cleveland.total + results.in_chicago.total)
-    else fail MuseumFailure { museum: :chicago, message: "its count is impossibly large" }
-
+  var results = Results.search(museums, category)
+  listed = results.total()
   var tally = Tally { category, listed, picked: 0, rejected: [] }
   var undrawn = Positions.new(listed), rng = random.stream(plan.seed, index + 1)
   while tally.picked < plan.wanted {
@@ -296,8 +181,8 @@ fn Museums.fill<E>(
     invariant if leaves_out(old accepted, plan.skipped) { leaves_out(accepted, plan.skipped) }
     invariant web.Client.get never failed and images.fetch_jpeg never failed
 
-    work = @work_at(edit results, undrawn.next(edit rng) else break)
-    verdict = @consider(edit accepted, work, plan.skipped, category, index, keep_image)
+    work = results.work_at(museums, undrawn.next(edit rng) else break)
+    verdict = consider(museums, edit accepted, work, plan.skipped, category, index, keep_image)
     streaks.note(work.museum, verdict)
     match verdict {
       some(rejection) => tally.rejected.push(rejection)
@@ -316,7 +201,7 @@ spec fn is_filled_or_used_up(tally: Tally, plan: Plan, index: Int) -> Bool {
 
 // Passes each pick's image to `keep_image`, with its hash. Calls are made one at a time, since
 // which of two duplicates is kept mustn't depend on which reply comes first.
-pub fn Museums.draw<E>(self, plan: Plan, keep_image: fn(Str, [u8]) fails E) -> Draw {
+pub fn make<E>(museums: Museums, plan: Plan, keep_image: fn(Str, [u8]) fails E) -> Draw {
   claim if succeeds {
     result.hands.size == plan.students.size and result.tallies.size == plan.categories.size
   }
@@ -372,7 +257,7 @@ pub fn Museums.draw<E>(self, plan: Plan, keep_image: fn(Str, [u8]) fails E) -> D
     web.Client.get never failed and images.fetch_jpeg never failed
   }
 
-  var accepted = Picks.new(plan.history), streaks = Streaks {}, tallies = List<Tally>()
+  var accepted = Picks.new(plan.history), streaks = Streaks.new(), tallies = List<Tally>()
   for index, category in plan.categories {
     invariant tallies.size == index
     invariant every at, tally in tallies { deal.share(accepted.all, at) == tally.picked }
@@ -386,7 +271,7 @@ pub fn Museums.draw<E>(self, plan: Plan, keep_image: fn(Str, [u8]) fails E) -> D
       "Drawing {index + 1} of {plan.categories.size}: {system.unquoted_line(category.title())}"
     )
     spec earlier = accepted
-    tallies.push(@fill(edit accepted, edit streaks, plan, index, keep_image))
+    tallies.push(fill(museums, edit accepted, edit streaks, plan, index, keep_image))
     proof only_its_share_grows(earlier, accepted, index, category)
   }
 

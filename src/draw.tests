@@ -1,5 +1,7 @@
 import system { FakeEnv }
 import ./categories { Period }
+import ./chicago
+import ./cleveland
 import ./fake_museums
 
 with Env = FakeEnv.new()
@@ -12,7 +14,7 @@ const chicago_print: Text = `{"pagination": {"total": 1}, "data": [{"id": 1, `
   + `"is_public_domain": true, "date_start": 1500, "image_id": "a"}]}`
 
 // Returns both counts, a page and an image, for a draw in which this museum has the only print.
-fn good_replies(museum: Museum) -> List<web.SendResult> {
+fn good_replies(museum: works.Museum) -> List<web.SendResult> {
   searches: List<Text> = match museum {
     :cleveland => [cleveland_print, `{"pagination": {"total": 0}}`, cleveland_print]
     :chicago => [`{"info": {"total": 0}}`, chicago_print, chicago_print]
@@ -39,7 +41,7 @@ fn Trouble.reply(self) -> web.SendResult {
 }
 
 test "every count, page and image gets five tries, however many other calls have failed" (
-  museum: Museum,
+  museum: works.Museum,
   troubles: Troubles,
 ) {
   plan = Plan {
@@ -54,7 +56,7 @@ test "every count, page and image gets five tries, however many other calls have
   replies = good_replies(museum).flat_map(good => troubles.map(it => it.reply()) + [good])
   with Http = web.FakeHttp { replies } {
     museums = Museums { cleveland: cleveland.configured(), chicago: chicago.configured() }
-    expect museums.draw(plan, (_, _) => {}).hands[0].size == 1
+    expect make(museums, plan, (_, _) => {}).hands[0].size == 1
 
     // No try is counted against a budget that other calls could have used up.
     expect Http.count_try never called

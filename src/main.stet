@@ -8,9 +8,10 @@ import system
 import ./categories { Medium, Period }
 import ./chicago
 import ./cleveland
-import ./draw { Draw, MuseumFailure, Museums, Plan }
+import ./draw { Draw, Plan }
 import ./history { History }
 import ./history_file { Problem }
+import ./museums { MuseumFailure, Museums }
 import ./output { Output }
 import ./report
 import ./roster { Student }
@@ -136,7 +137,7 @@ fn run(options: Options) -> Exit {
 
   // OUT isn't touched, nor a museum called, unless every named history could be followed.
   claim before output.open(_, _) { follow_all(options.followed) returned _ }
-  claim before draw.Museums.draw(_, _, _) { follow_all(options.followed) returned _ }
+  claim before draw.make(_, _, _) { follow_all(options.followed) returned _ }
 
   (plan, museums) = {
     students = roster.parse(io.read_text(options.roster.path()))
@@ -154,7 +155,7 @@ fn run(options: Options) -> Exit {
   drawn = {
     // The client's log lines are for programmers, and a failure has its own message.
     drawn = with Http = client.new_pool(quiet: true) {
-      museums.draw(plan, (hash, image) => out.hold_image(hash, image))
+      draw.make(museums, plan, (hash, image) => out.hold_image(hash, image))
     }
 
     save(out, plan, drawn)

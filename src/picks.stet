@@ -61,7 +61,18 @@ pub type Picks {
     @known.has(work) == any pick in @all { overlap(pick.identity(), work) }
   }
 
-pub type Refusal = unclear_terms | dealt_before | duplicate
+// Why a drawn work isn't picked. The summary lists the reasons in this order.
+pub table Rejection | reason: Str {
+  unclear_terms     | "with unclear reuse terms"
+  no_image          | "with no usable image"
+  dealt_before      | "dealt before"
+  duplicate         | "already picked"
+  other_period      | "outside the period"
+  skipped           | "skipped"
+}
+
+// These are the reasons that Picks itself can give.
+pub type Refusal = Rejection where it is :unclear_terms | :dealt_before | :duplicate
 
 pub fn Picks.new(take history: History) -> Picks {
   claim result.all.is_empty() and identical(result.history, old history)

@@ -1,7 +1,8 @@
 // The teacher's account of a draw.
 import printf
 import ./deal
-import ./draw { Draw, Plan, Rejection, Tally }
+import ./draw { Draw, Plan, Tally }
+import ./picks { Rejection }
 import ./roster { Student }
 
 pub fn unfilled(plan: Plan, drawn: Draw) -> List<Tally> {
