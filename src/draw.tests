@@ -3,6 +3,9 @@ import ./categories { Period }
 import ./chicago
 import ./cleveland
 import ./fake_museums
+import ./history { History }
+import ./roster
+import ./works { Museum }
 
 with Env = FakeEnv.new()
 
@@ -14,7 +17,7 @@ const chicago_print: Text = `{"pagination": {"total": 1}, "data": [{"id": 1, `
   + `"is_public_domain": true, "date_start": 1500, "image_id": "a"}]}`
 
 // Returns both counts, a page and an image, for a draw in which this museum has the only print.
-fn good_replies(museum: works.Museum) -> List<web.SendResult> {
+fn good_replies(museum: Museum) -> List<web.SendResult> {
   searches: List<Text> = match museum {
     :cleveland => [cleveland_print, `{"pagination": {"total": 0}}`, cleveland_print]
     :chicago => [`{"info": {"total": 0}}`, chicago_print, chicago_print]
@@ -41,7 +44,7 @@ fn Trouble.reply(self) -> web.SendResult {
 }
 
 test "every count, page and image gets five tries, however many other calls have failed" (
-  museum: works.Museum,
+  museum: Museum,
   troubles: Troubles,
 ) {
   plan = Plan {

@@ -8,11 +8,12 @@ import system
 import ./categories { Medium, Period }
 import ./chicago
 import ./cleveland
-import ./draw { Draw, Plan }
+import ./draw { Draw }
 import ./history { History }
 import ./history_file { Problem }
 import ./museums { MuseumFailure, Museums }
 import ./output { Output }
+import ./plans { Plan }
 import ./report
 import ./roster { Student }
 import ./sheet

@@ -1,8 +1,10 @@
 // The teacher's account of a draw.
 import printf
 import ./deal
-import ./draw { Draw, Plan, Tally }
+import ./draw { Draw }
+import ./filling { Tally }
 import ./picks { Rejection }
+import ./plans { Plan }
 import ./roster { Student }
 
 pub fn unfilled(plan: Plan, drawn: Draw) -> List<Tally> {
