@@ -1,5 +1,8 @@
 import unicode
 
+// Returns an alias whose tail says that it replaces this one, as another student's might by chance.
+pub fn some_replacement_for(alias: Alias) -> Alias { tail_for(alias) }
+
 // These were worked out with Python's hashlib. If one changes, students lose their earlier works.
 test "aliases are those that saved histories have" {
   expect of("Ann", 7) == 14075683904660003280
@@ -19,7 +22,7 @@ test "every spelling that a roster calls a repeat has the same alias" (seed: u64
 
 test "another student, or another seed, has another alias" (a: Text, b: Text, seed: u64) {
   expect (stem(of(a, seed)) == stem(of(b, seed))) == (roster.key(a) == roster.key(b))
-  expect (of(a, seed) == of(b, seed)) == (roster.former_key(a) == roster.former_key(b))
+  expect (of(a, seed) == of(b, seed)) == (roster.caseless(a) == roster.caseless(b))
   expect of(a, seed) != of(a, seed +% 1)
 }
 

@@ -26,47 +26,14 @@ fn Dealt.identity(self) -> Identity {
 // Two draws may have the same seed, so it takes the works to tell them apart.
 pub data PastDraw is Json { seed: u64, works: List<Dealt> }
 
-spec fn retells(newer: Dealt, older: Dealt) -> Bool {
-  newer.museum == older.museum
-    and newer.id == older.id
-    and newer.artist == older.artist
-    and newer.title == older.title
-    and newer.image_hash == older.image_hash
-    and (newer.alias == older.alias or aliases.replaces(newer.alias, older.alias))
-}
-
-// It has the same works, each under the same alias or the one that replaces it.
-pub spec fn stands_for(newer: PastDraw, older: PastDraw) -> Bool {
-  newer.seed == older.seed
-    and newer.works.size == older.works.size
-    and every at, was in older.works { retells(newer.works[at], was) }
-}
-
-fn PastDraw.replaces(self, older: PastDraw) -> Bool {
-  claim result == (self != older and stands_for(self, older))
-
-  if @seed != older.seed or @works.size != older.works.size or self == older { return false }
-  for at, was in older.works {
-    alias = @works[at].alias
-    if @works[at] != (Dealt { ..was, alias }) { return false }
-    if alias != was.alias and not aliases.replaces(alias, was.alias) { return false }
-  }
-
-  true
-}
-
 // An alias only stands for a student in the draws that have its seed.
 data Recipient { seed: u64, stem: i128 }
 
-fn Recipient.of(student: Str, seed: u64) -> Recipient {
-  Recipient { seed, stem: aliases.stem(aliases.of(student, seed)) }
+fn Recipient.of(alias: Alias, seed: u64) -> Recipient {
+  Recipient { seed, stem: aliases.stem(alias) }
 }
 
-fn Recipient.former(student: Str, seed: u64) -> Recipient {
-  Recipient { seed, stem: aliases.stem(aliases.former(student, seed)) }
-}
-
-// All the draws that a new one follows. One may be here both with and without former aliases.
+// All the draws that a new one follows. One may be here twice, under different aliases.
 pub type History {
   pub readonly draws: Set<PastDraw> = Set(),
   pub readonly known: KnownWorks,
@@ -127,7 +94,7 @@ pub fn History.add(edit self, draw: PastDraw) {
     }
 
     @known.add(dealt.identity())
-    recipient = Recipient { seed: draw.seed, stem: aliases.stem(dealt.alias) }
+    recipient = Recipient.of(dealt.alias, draw.seed)
     @by_student.get_or_insert(recipient, Set()).add(dealt.record_id())
   }
 
@@ -135,29 +102,11 @@ pub fn History.add(edit self, draw: PastDraw) {
 }
 
 fn History.records_had(self, student: Str) -> Set<RecordId> {
-  // A student has had just the records that each draw dealt under their alias for its seed, or
-  // their former one.
-  claim every draw in @draws {
-    if Recipient.of(student, draw.seed) returns key {
-      every id: RecordId {
-        if gives(draw.seed, draw.works, key, id) { result.has(id) }
-      }
-    }
-  }
-
-  claim every draw in @draws {
-    if Recipient.former(student, draw.seed) returns key {
-      every id: RecordId {
-        if gives(draw.seed, draw.works, key, id) { result.has(id) }
-      }
-    }
-  }
-
-  claim every id in result {
-    any draw in @draws {
-      if Recipient.of(student, draw.seed) returns key
-          and Recipient.former(student, draw.seed) returns former {
-        gives(draw.seed, draw.works, key, id) or gives(draw.seed, draw.works, former, id)
+  // A student has had just the records that some draw dealt under one of their aliases for it.
+  claim every id: RecordId {
+    result.has(id) == any draw in @draws {
+      any alias in aliases.all_of(student, draw.seed) {
+        gives(draw.seed, draw.works, Recipient.of(alias, draw.seed), id)
       }
     }
   }
@@ -166,43 +115,32 @@ fn History.records_had(self, student: Str) -> Set<RecordId> {
   for draw in @draws {
     invariant every id: RecordId {
       had.has(id) == any done in @draws {
-        not _rest.has(done)
-          and (is_credited(@by_student, Recipient.of(student, done.seed), id)
-            or is_credited(@by_student, Recipient.former(student, done.seed), id))
+        not _rest.has(done) and @credits(aliases.all_of(student, done.seed), done.seed, id)
       }
     }
 
-    if @by_student.get(Recipient.of(student, draw.seed)) is some(own) { had.add_all(own) }
-    if @by_student.get(Recipient.former(student, draw.seed)) is some(own) { had.add_all(own) }
+    @add_credited(edit had, aliases.all_of(student, draw.seed), draw.seed)
   }
 
   had
 }
 
+spec fn History.credits(self, own: [Alias], seed: u64, id: RecordId) -> Bool {
+  any alias in own { is_credited(@by_student, Recipient.of(alias, seed), id) }
+}
+
+// Adds the records that were dealt under any of these aliases, in the draws that have this seed.
+fn History.add_credited(self, edit had: Set<RecordId>, own: [Alias], seed: u64) {
+  claim every id: RecordId {
+    had.has(id) == ((old had).has(id) or @credits(own, seed, id))
+  }
+
+  for alias in own {
+    if @by_student.get(Recipient.of(alias, seed)) is some(records) { had.add_all(records) }
+  }
+}
+
 // A work counts once, however many of the draws gave it to this student.
 pub fn History.works_had(self, student: Str) -> Size { @records_had(student).size }
-
-fn not_replaced(draws: [PastDraw], others: [PastDraw]) -> List<PastDraw> {
-  claim every draw: PastDraw {
-    result.has(draw)
-      == (draws.has(draw)
-        and every other in others { other == draw or not stands_for(other, draw) })
-  }
-
-  draws.filter(draw => not others.any(other => other.replaces(draw)))
-}
-
-// Leaves out a draw that has former aliases, if it's also here with those that replace them.
-pub fn History.draws_to_hand_on(self) -> List<PastDraw> {
-  claim every draw in result { @draws.has(draw) }
-  claim every draw in @draws {
-    result.has(draw) or any newer in result { stands_for(newer, draw) }
-  }
-
-  // Only a draw that's sure to stay may take another's place.
-  draws = @draws.keys()
-  newest = not_replaced(draws, draws)
-  not_replaced(draws, newest)
-}
 
 pub fn History.seeds(self) -> List<u64> { Set.of(@draws.map(draw => draw.seed)).keys().sorted() }

@@ -1,6 +1,16 @@
-// The form of history.json.
+// Reads and writes history.json. It has been saved in three forms, and all can still be followed:
+// 1. Named. Each work has its student's name, and the file has no version. Each name becomes a
+//    current alias as the file is read, so no History ever has one.
+// 2. With former aliases (`aliases.former`), for which ı and İ were letters of their own. This is
+//    version 2. It can't be upgraded, since that would take the names.
+// 3. With current aliases (`aliases.of`), for which I, İ, ı and i are one letter. This is version 2
+//    as well, and can't be told from form 2. The draws that it hands on may have either kind.
+//
+// So a student is looked up by both aliases (`aliases.all_of`), and a draw that arrives with both
+// kinds is saved only once (handing_on.stet).
 import json { Json }
 import ./aliases { Alias }
+import ./handing_on
 import ./history { Dealt, History, PastDraw }
 import ./picks { Pick }
 import ./roster { Student }
@@ -22,7 +32,7 @@ Saved is Json {
   }
 }
 
-// Version 1 had the students' names. They're replaced as it's read, so no History ever has one.
+// This is the named form, which counts as version 1.
 data NamedSaved is Json { draw: NamedDraw, followed: List<NamedDraw> }
 data NamedDraw { seed: u64, works: List<NamedDealt> }
 
@@ -120,11 +130,11 @@ pub fn encode(draw: PastDraw, earlier: History) -> Text {
       and saved.draw == draw
       and (every past in saved.followed { earlier.draws.has(past) })
       and every past in earlier.draws {
-        saved.followed.has(past) or any newer in saved.followed { history.stands_for(newer, past) }
+        saved.followed.has(past) or any kept in saved.followed { handing_on.stands_for(kept, past) }
       }
   }
 
-  followed = earlier.draws_to_hand_on().sorted_by(past => (past.seed, json.encode(past)))
+  followed = handing_on.draws_from(earlier).sorted_by(past => (past.seed, json.encode(past)))
   json.encode(Saved { draw, followed })
 }
 

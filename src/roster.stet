@@ -15,11 +15,15 @@ pub Problem is Shown {
   }
 }
 
+// Ignores case as most languages do, which leaves ı and İ as letters of their own. Saved aliases
+// are made from both this and `key`, so neither may change.
+pub fn caseless(name: Str) -> Text { unicode.name_key(unicode.trim_where(name, is_padding)) }
+
 // Two names are one student's if they have the same key, in one roster or from draw to draw.
 // Turkish pairs I with ı, and İ with i, so all four are one letter.
 pub fn key(name: Str) -> Text {
   var letters = "", is_on_i = false
-  for char in unicode.nfd(former_key(name)).replace("ı", "i").chars {
+  for char in unicode.nfd(caseless(name)).replace("ı", "i").chars {
     if is_on_i and char == dot_above { continue }
     if unicode.category(char) != :nonspacing_mark { is_on_i = char == 'i' }
     letters.push_char(char)
@@ -29,9 +33,6 @@ pub fn key(name: Str) -> Text {
 }
 
 const dot_above = '\u{307}'
-
-// Older histories' aliases were made from this, in which ı and İ are letters of their own.
-pub fn former_key(name: Str) -> Text { unicode.name_key(unicode.trim_where(name, is_padding)) }
 
 fn is_padding(char: Char) -> Bool { char.is_space() or unicode.is_default_ignorable(char) }
 

@@ -75,7 +75,7 @@ test "a history with names counts toward turns, in the next draw and the one aft
     expect draw_for("class", seed +% 1, "--after out/draw-{seed}", out: "next").exit_code == 1
     expect works_in("next/draw-{seed +% 1}/03-bo") == ["cleveland-6"]
 
-    // To name the older histories too changes nothing.
+    // To follow the named histories too changes nothing.
     after_all = "--after first-week --after out/draw-{seed} --after last-week"
     expect draw_for("class", seed +% 1, after_all, out: "again").exit_code == 1
     expect files_in("again") == files_in("next")
@@ -102,20 +102,20 @@ fn check_bo_is_next(student: Str, followed: Str) {
   expect run.exit_code == 1 and works_in("next/draw-20/02-bo") == ["cleveland-4"]
 }
 
-// Puts Işık Yılmaz's week 2 in fresh/draw-2, and in older/ and named/ as earlier builds saved it.
+// Puts Işık Yılmaz's week 2 in fresh/draw-2, and in former/ and named/ as earlier builds saved it.
 fn write_each_form_of_week_2() {
   draw_week_2("Işık Yılmaz", "fresh")
   fresh = text_in("fresh/draw-2", "history.json")
-  older = fresh.replace(between(fresh, `"alias":"`, `"`)[0], "15604946520082495044")
-  named = older
+  former = fresh.replace(between(fresh, `"alias":"`, `"`)[0], "15604946520082495044")
+  named = former
     .replace(`"stet_version":2,`, "")
     .replace(`"alias":"15604946520082495044"`, `"student":"Işık Yılmaz"`)
     .replace(`"alias":"16121495812640063917"`, `"student":"Bo"`)
-  write_file("older/history.json", older)
+  write_file("former/history.json", former)
   write_file("named/history.json", named)
 }
 
-const forms_of_week_2: List<Text> = ["fresh/draw-2", "older", "named"]
+const forms_of_week_2: List<Text> = ["fresh/draw-2", "former", "named"]
 
 fn followed_in(draw: Str) -> Int {
   json.parse(text_in(draw, "history.json")).at("followed").items().count()
@@ -151,7 +151,7 @@ test "a draw with a Turkish name is handed on once and still counts, whichever b
 test "a history with names counts for any spelling of one, and still does once it's handed on" {
   with_four_prints(() => {
     write_each_form_of_week_2()
-    expect draw_for("pair", 3, "--after named {each("", "--after older")}").exit_code == 1
+    expect draw_for("pair", 3, "--after named {each("", "--after former")}").exit_code == 1
     check_bo_is_next(each("IŞIK YILMAZ", "İŞİK YİLMAZ"), each("named", "out/draw-3"))
   })
 }
